@@ -1,0 +1,20 @@
+# Notes
+
+## Open questions
+- **Does verifying a code also mean that it was issued?** The spec only asks it to catch copying
+  mistakes, and an offline desk can't know what the others have issued. So plain verification looks
+  at the code alone, and a desk can also be asked whether it issued that code itself.
+- **Is a lower-case letter a wrong character?** We take it as the same character, since it has only
+  one meaning.
+- **What if a state file is copied, or restored from a backup?** An offline desk can't tell, and
+  would repeat codes. We assume one office file for a festival, and one live copy of each file.
+
+## Rules that must always hold
+1. No code is issued twice, by one desk or by two, whatever crashes, restarts or runs at once.
+2. The office never leases two blocks that overlap.
+3. A desk issues only from blocks that were leased to it, and refuses when they run out, but not
+   before.
+4. Every code that was issued passes verification.
+5. A code with one wrong character is rejected.
+6. A code with two different neighboring characters swapped is rejected, even if one of them is the
+   check character.
