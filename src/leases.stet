@@ -1,0 +1,52 @@
+// A lease gives one desk a block of serial numbers. It travels from the office to the desk as a
+// slip, which is one line of text that can be sent as a message or read out.
+
+pub module
+
+must only panic explicitly
+
+import crc
+import json { Json }
+import ./codes { Serial, serial_count }
+
+pub type DeskId = Text where is_desk_id(it), "must be 8 characters from 0-9 and a-f"
+pub type BlockSize = Int where 1 <= it <= serial_count
+
+pub data Block { first: Serial, size: BlockSize } where first + size <= serial_count
+pub Block is Json
+
+pub data Lease { desk: DeskId, block: Block }
+pub data DamagedSlip {}
+
+DamagedSlip is Shown {
+  fn text(self) -> LogLine { "that isn't a slip, or it was copied wrongly" }
+}
+
+pub fn is_desk_id(text: Str) -> Bool {
+  text.size == 8 and text.bytes.all(byte => byte is '0'..='9' | 'a'..='f')
+}
+
+pub fn Block.has(self, serial: Int) -> Bool { @first <= serial < @first + @size }
+
+// Returns DESK-FIRST-SIZE-CHECKSUM. Without the checksum, one wrong digit could give a desk part of
+// another desk's block.
+pub fn Lease.slip(self) -> Text {
+  terms = "{@desk}-{@block.first}-{@block.size}"
+  "{terms}-{crc.crc32(0, terms).hex(8)}"
+}
+
+// Reads a slip, whose letters may be in either case.
+pub fn Lease.from_slip(slip: Str) -> Lease fails DamagedSlip {
+  text = slip.lower_ascii()
+  lease = read_terms(text) else fail DamagedSlip {}
+  if lease.slip() != text { fail DamagedSlip {} }
+  lease
+}
+
+fn read_terms(slip: Str) -> Lease? {
+  [desk, first_digits, size_digits, _] = slip.split('-').list() else return none
+  first = try Serial.of(try first_digits.to_int())
+  size = try BlockSize.of(try size_digits.to_int())
+  if first + size > serial_count { return none }
+  Lease { desk: try DeskId.of(desk), block: Block { first, size } }
+}
