@@ -2,22 +2,42 @@
 import cli
 import io
 import ./codes
+import ./leases { BlockSize, DeskId }
+import ./offices
+import ./state_files
 
 // Issues and verifies claim codes for bag check desks.
 type Command =
-  | verify(code: Text)  // check a code for copying mistakes
+  | new_office(office: cli.File)                               // create the office's file
+  | lease(office: cli.File, desk_id: DeskId, size: BlockSize)  // lease a block, and print its slip
+  | verify(code: Text)                                         // check a code for copying mistakes
 
 Command is cli.Cli
 
+// The exit codes. A wrong command line exits with 2.
+const refused_code: u8 = 1
+const file_error_code: u8 = 3
+
+fn run(command: Command) {
+  match command {
+    :new_office(office) => state_files.create_office(office.path())
+    :lease(office, desk_id, size) =>
+      Console.print(state_files.lease(office.path(), desk_id, size).slip())
+    :verify(code) => {
+      _ = codes.verify(code)
+      Console.print("valid")
+    }
+  }
+}
+
 fn main() -> u8 {
   command = cli.read<Command>("claimtag") catch e { return cli.report(e) }
-  match command {
-    :verify(code) => {
-      _ = codes.verify(code) catch mistake {
-        return io.report(1, "claimtag: rejected: {mistake.message}")
-      }
-
-      Console.print("valid")
+  run(command) catch e {
+    return match e {
+      codes.Mistake(mistake) => io.report(refused_code, "claimtag: rejected: {mistake.message}")
+      offices.TooFewLeft(reason) => io.report(refused_code, "claimtag: {reason}")
+      state_files.Unreadable(reason) => io.report(file_error_code, "claimtag: {reason}")
+      io.Error(reason) => io.report(file_error_code, "claimtag: {reason}")
     }
   }
 
