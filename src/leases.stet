@@ -28,6 +28,8 @@ pub fn is_desk_id(text: Str) -> Bool {
 
 pub fn Block.has(self, serial: Int) -> Bool { @first <= serial < @first + @size }
 
+pub fn Block.overlaps(self, other: Block) -> Bool { @has(other.first) or other.has(@first) }
+
 // Returns DESK-FIRST-SIZE-CHECKSUM. Without the checksum, one wrong digit could give a desk part of
 // another desk's block.
 pub fn Lease.slip(self) -> Text {
