@@ -2,15 +2,20 @@
 import cli
 import io
 import ./codes
-import ./leases { BlockSize, DeskId }
+import ./desks
+import ./leases { BlockSize, DeskId, Lease }
 import ./offices
 import ./state_files
 
 // Issues and verifies claim codes for bag check desks.
 type Command =
-  | new_office(office: cli.File)                               // create the office's file
+  | new_office(office: cli.File)  // create the office's file
+  | new_desk(desk: cli.File)  // create a desk's file, and print its id
   | lease(office: cli.File, desk_id: DeskId, size: BlockSize)  // lease a block, and print its slip
-  | verify(code: Text)                                         // check a code for copying mistakes
+  | accept(desk: cli.File, slip: Text)  // give a desk the block on a slip
+  | issue(desk: cli.File)  // print the desk's next code
+  | status(desk: cli.File)  // print a desk's id and codes left
+  | verify(code: Text)  // check a code for copying mistakes
 
 Command is cli.Cli
 
@@ -21,8 +26,15 @@ const file_error_code: u8 = 3
 fn run(command: Command) {
   match command {
     :new_office(office) => state_files.create_office(office.path())
+    :new_desk(desk) => Console.print(state_files.create_desk(desk.path()))
     :lease(office, desk_id, size) =>
       Console.print(state_files.lease(office.path(), desk_id, size).slip())
+    :accept(desk, slip) => state_files.accept(desk.path(), Lease.from_slip(slip))
+    :issue(desk) => Console.print(state_files.issue(desk.path()))
+    :status(file) => {
+      desk = state_files.read_desk(file.path())
+      Console.print("id: {desk.id}\ncodes left: {desk.codes_left()}")
+    }
     :verify(code) => {
       _ = codes.verify(code)
       Console.print("valid")
@@ -35,6 +47,8 @@ fn main() -> u8 {
   run(command) catch e {
     return match e {
       codes.Mistake(mistake) => io.report(refused_code, "claimtag: rejected: {mistake.message}")
+      desks.Refusal(refusal) => io.report(refused_code, "claimtag: {refusal.message}")
+      leases.DamagedSlip(reason) => io.report(refused_code, "claimtag: {reason}")
       offices.TooFewLeft(reason) => io.report(refused_code, "claimtag: {reason}")
       state_files.Unreadable(reason) => io.report(file_error_code, "claimtag: {reason}")
       io.Error(reason) => io.report(file_error_code, "claimtag: {reason}")

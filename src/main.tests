@@ -1,8 +1,10 @@
 // These tests run the real main on a simulated machine.
+import tasks
 import server/scenarios {
-  CommandResult, check_all_or_nothing, check_concurrent, read_file, run_command, write_file,
+  CommandResult, check_all_or_nothing, check_concurrent, power_loss, read_file, remove_file,
+  run_command, write_file,
 }
-import ./leases { Block, Lease }
+import ./leases { Block }
 
 fn with_tool(scene: fn()) { scenarios.run(main, autostart: false, scene) }
 
@@ -77,5 +79,144 @@ test "whatever fails, a lease is saved whole or not at all" with scenarios {
   with_tool(() => {
     _ = output_of("new-office office")
     check_all_or_nothing("lease office 0000000a 5")
+  })
+}
+
+// Creates a desk with one block from the file "office", and returns the block's slip.
+fn set_up_desk(file: Str, size: Int) -> Text {
+  slip = output_of("lease office {output_of("new-desk {file}")} {size}")
+  expect run_command("accept {file} {slip}") == CommandResult {}
+  slip
+}
+
+// The desk "north" holds the numbers 0 to 2, and "south" holds 3 and 4.
+fn with_festival(scene: fn(Str)) {
+  with_tool(() => {
+    _ = output_of("new-office office")
+    north_slip = set_up_desk("north", 3)
+    _ = set_up_desk("south", 2)
+    scene(north_slip)
+  })
+}
+
+fn id_of(north_slip: Str) -> Str { north_slip[..8] }
+
+fn run_out() -> CommandResult {
+  refused("this desk has no codes left, and needs another lease")
+}
+
+test "a desk issues its block, refuses, and goes on after another lease" with scenarios {
+  with_festival(slip => {
+    expect output_of("status north") == "id: {id_of(slip)}\ncodes left: 3"
+    expect output_of("issue south") == "22225P"
+    for code in ["222222", "222237", "22224D"] { expect output_of("issue north") == code }
+    expect run_command("issue north") == run_out()
+    expect output_of("status north") == "id: {id_of(slip)}\ncodes left: 0"
+
+    _ = output_of("accept north {output_of("lease office {id_of(slip)} 1")}")
+    expect output_of("issue north") == "222278"
+    expect run_command("issue north") == run_out()
+  })
+}
+
+test "a slip can't be used twice, even by a desk that's set up again" with scenarios {
+  with_festival(slip => {
+    expect output_of("issue north") == "222222"
+    expect run_command("accept north {slip}") == CommandResult {}
+    expect run_command("new-desk north").exit_code == 3
+    expect output_of("issue north") == "222237"
+    expect run_command("accept south {slip}") == refused("that slip is for another desk")
+
+    remove_file("north")
+    expect run_command("issue north").exit_code == 3
+    _ = output_of("new-desk north")
+    expect run_command("accept north {slip}") == refused("that slip is for another desk")
+    expect run_command("issue north") == run_out()
+  })
+}
+
+test "a miscopied slip, or one that overlaps, changes nothing" with scenarios {
+  with_festival(slip => {
+    before = read_file("north")
+    expect run_command("accept north {slip.replace("-3-", "-8-")}")
+      == refused("that isn't a slip, or it was copied wrongly")
+
+    _ = output_of("new-office second")
+    expect run_command("accept north {output_of("lease second {id_of(slip)} 9")}")
+      == refused("that block overlaps one that this desk has, so it came from another office")
+    expect read_file("north") == before
+  })
+}
+
+test "an office's file and a desk's can't be mixed up" with scenarios {
+  with_festival(slip => {
+    for arguments in [
+      "issue office",
+      "status office",
+      "accept office {slip}",
+      "lease north 0000000a 1",
+    ] {
+      ran = run_command(arguments)
+      expect ran.exit_code == 3 and ran.stdout == "" and ran.stderr.contains("wrong kind of file")
+    }
+  })
+}
+
+test "two commands at one desk act as if one ran after the other" with scenarios {
+  with_festival(slip => {
+    commands = [
+      "issue north",
+      "accept north {output_of("lease office {id_of(slip)} 1")}",
+      "status north",
+    ]
+    check_concurrent(commands[each(0..3)], commands[each(0..2)])
+  })
+}
+
+test "whatever fails, a desk's change is saved whole or not at all" with scenarios {
+  with_festival(slip => {
+    top_up = output_of("lease office {id_of(slip)} 1")
+    check_all_or_nothing(each("issue north", "accept north {top_up}"), reads: ["status north"])
+  })
+}
+
+test "no code is printed twice, whatever races, crashes or loses power" with scenarios {
+  with_festival(_ => {
+    files = ["north", "north", "south"]
+    var runs = simulate(() => tasks.map(files, file => run_command("issue {file}")))
+    power_loss()
+
+    // Use up what's left, so that a number that was forgotten would come out again.
+    for file in ["north", "south"] {
+      for _ in 0..3 { runs.push(run_command("issue {file}")) }
+      expect run_command("issue {file}") == run_out()
+    }
+
+    printed = runs.flat_map(ran => ran.stdout.lines().map(line => Text(line)))
+    expect Set.of(printed).size == printed.size
+    expect printed.all(code => codes.verify(code) < 5)
+
+    // Only a run that was cut short may waste a number.
+    expect printed.size >= 5 - runs[..files.size].count(ran => ran.exit_code != 0)
+  })
+}
+
+test "no two printed slips overlap, whatever races, crashes or loses power" with scenarios {
+  with_tool(() => {
+    _ = output_of("new-office office")
+    var runs = simulate(() => tasks.map_index(3, _ => run_command("lease office 0000000a 2")))
+    power_loss()
+    runs.push(CommandResult { stdout: output_of("lease office 0000000a 2") })
+
+    var leased = Set<Int>()
+    for ran in runs {
+      for slip in ran.stdout.lines() {
+        block = Lease.from_slip(slip).block
+        for serial in block.first..block.first + block.size {
+          expect not leased.has(serial)
+          leased.add(serial)
+        }
+      }
+    }
   })
 }

@@ -1,12 +1,15 @@
-// Keeps the office in a file. Changes to one file take turns, even across processes, and each is on
-// disk before its result is returned. So a crash can waste numbers, but can't repeat them.
+// Keeps the office and each desk in a file. Changes to one file take turns, even across processes,
+// and each is on disk before its result is returned. So a crash can waste numbers, but can't repeat
+// them.
 
 pub module
 
 must only panic explicitly
 
+import clock { random_id }
 import io
 import json { Json }
+import ./desks { Desk }
 import ./leases { BlockSize, DeskId, Lease }
 import ./offices { Office }
 
@@ -26,7 +29,32 @@ pub fn create_office(path: Path) fails io.Error uses Clock, Log, Random, Timer, 
 
 pub fn lease(office_path: Path, desk: DeskId, size: BlockSize) -> Lease
     fails Unreadable | io.Error | offices.TooFewLeft {
+  claim if succeeds { io.update returned _ }
+
   change(office_path, (edit office: Office) => office.lease(desk, size))
+}
+
+// Fails if the file exists. The id is random, and not a name that someone chooses, so that a desk
+// that's set up again can't accept the slips that it has already used.
+pub fn create_desk(path: Path) -> DeskId fails io.Error {
+  id = DeskId.of(random_id(1 << 32).hex(8)) else panic("32 bits are 8 hex digits")
+  io.save_new(path, encode(Desk.new(id)))
+  id
+}
+
+pub fn accept(desk_path: Path, granted: Lease) fails Unreadable | desks.Refusal | io.Error {
+  _ = change(desk_path, (edit desk: Desk) => desk.accept(granted))
+}
+
+pub fn issue(desk_path: Path) -> Text fails Unreadable | desks.Refusal | io.Error {
+  claim if succeeds { io.update returned _ }
+
+  change(desk_path, (edit desk: Desk) => desk.issue())
+}
+
+// Returns a copy of the desk to look at. To issue a code, call `issue`, which saves the change.
+pub fn read_desk(path: Path) -> Desk fails Unreadable | io.Error {
+  decode<Desk>(path, io.read(path))
 }
 
 // Applies `action` to the saved state, and returns its result once the new state is on disk.
