@@ -5,7 +5,7 @@ pub module
 must only panic explicitly
 
 import json { Json }
-import ./codes { is_code, serial_of }
+import ./codes { Mistake, Serial, is_code, serial_of }
 import ./leases { Block, DeskId, Lease }
 
 // The first `issued` numbers of the block have been used.
@@ -31,6 +31,7 @@ pub Desk is Json { is_saved = true }
 pub table Refusal | message: LogLine {
   other_desk      | "that slip is for another desk"
   overlap         | "that block overlaps one that this desk has, so it came from another office"
+  not_issued      | "rejected: this desk hasn't issued that code"
   run_out         | "this desk has no codes left, and needs another lease"
 }
 
@@ -93,6 +94,16 @@ pub fn Desk.issue(edit self) -> Text fails Refusal {
   prove @holds(next) and not @has_issued(next)
   @holdings[at].issued += 1
   codes.encode(next)
+}
+
+// Like `codes.verify`, but also rejects a code that this desk hasn't issued.
+pub fn Desk.verify(self, code: Str) -> Serial fails Mistake | Refusal {
+  claim succeeds == (is_code(code.bytes) and @has_issued(serial_of(code.bytes)))
+  claim if succeeds { result == serial_of(code.bytes) }
+
+  serial = codes.verify(code)
+  if not @has_issued(serial) { fail Refusal.not_issued }
+  serial
 }
 
 // Whether a number is in one of this desk's blocks.

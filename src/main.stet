@@ -15,9 +15,14 @@ type Command =
   | accept(desk: cli.File, slip: Text)  // give a desk the block on a slip
   | issue(desk: cli.File)  // print the desk's next code
   | status(desk: cli.File)  // print a desk's id and codes left
-  | verify(code: Text)  // check a code for copying mistakes
+  | verify(code: Text, VerifyOptions)  // check a code for copying mistakes
+
+data VerifyOptions {
+  desk: cli.File?,  // also require that this desk issued it
+}
 
 Command is cli.Cli
+VerifyOptions is cli.Cli
 
 // The exit codes. A wrong command line exits with 2.
 const refused_code: u8 = 1
@@ -35,8 +40,13 @@ fn run(command: Command) {
       desk = state_files.read_desk(file.path())
       Console.print("id: {desk.id}\ncodes left: {desk.codes_left()}")
     }
-    :verify(code) => {
-      _ = codes.verify(code)
+    :verify(code, options) => {
+      _ = if options.desk is some(file) {
+        state_files.read_desk(file.path()).verify(code)
+      } else {
+        codes.verify(code)
+      }
+
       Console.print("valid")
     }
   }

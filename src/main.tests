@@ -119,6 +119,19 @@ test "a desk issues its block, refuses, and goes on after another lease" with sc
   })
 }
 
+test "with --desk, verify accepts only what that desk has issued" with scenarios {
+  with_festival(_ => {
+    not_issued = refused("rejected: this desk hasn't issued that code")
+    expect run_command("verify 222222 --desk north") == not_issued
+    expect output_of("issue north") == "222222"
+    expect output_of("verify 222222 --desk north") == "valid"
+    expect run_command("verify 222222 --desk south") == not_issued
+    expect run_command("verify 222223 --desk north")
+      == refused("rejected: its check character doesn't match")
+    expect run_command("verify 222222 --desk missing").exit_code == 3
+  })
+}
+
 test "a slip can't be used twice, even by a desk that's set up again" with scenarios {
   with_festival(slip => {
     expect output_of("issue north") == "222222"
