@@ -16,3 +16,32 @@ expect() {
 
 expect 0 valid verify 224MHA
 expect 1 '' verify 224MAH
+
+# The largest lease takes every number.
+expect 0 '' new-office whole
+id=$("$PROGRAM" new-desk only)
+expect 0 '' accept only "$("$PROGRAM" lease whole "$id" 2476099)"
+expect 1 '' lease whole "$id" 1
+expect 0 222222 issue only
+expect 0 valid verify 222222 --desk only
+expect 0 "id: $id
+codes left: 2476098" status only
+
+# Two desks lease at once. Then four attendants at each issue at once until it runs out, and two of
+# them reach its file through a link.
+expect 0 '' new-office office
+for desk in north south; do
+  "$PROGRAM" accept $desk "$("$PROGRAM" lease office "$("$PROGRAM" new-desk $desk)" 100)" &
+  ln -s $desk $desk-link
+done
+wait
+
+for file in north north north-link north-link south south south-link south-link; do
+  for _ in $(seq 30); do "$PROGRAM" issue $file || true; done >> codes 2>> refusals &
+done
+wait
+
+test "$(wc -l < codes)" -eq 200
+test "$(sort -u codes | wc -l)" -eq 200
+test "$(grep -c 'no codes left' refusals)" -eq 40
+while read -r issued; do expect 0 valid verify "$issued"; done < codes
