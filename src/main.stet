@@ -1,11 +1,11 @@
 // The claimtag command, which drives the library.
 import cli
 import io
-import ./codes
-import ./desks
-import ./leases { BlockSize, DeskId, Lease }
-import ./offices
-import ./state_files
+import /claimtag
+import /codes
+import /desks
+import /leases { BlockSize, DeskId, Lease }
+import /offices
 
 // Issues and verifies claim codes for bag check desks.
 type Command =
@@ -30,19 +30,19 @@ const file_error_code: u8 = 3
 
 fn run(command: Command) {
   match command {
-    :new_office(office) => state_files.create_office(office.path())
-    :new_desk(desk) => Console.print(state_files.create_desk(desk.path()))
+    :new_office(office) => claimtag.create_office(office.path())
+    :new_desk(desk) => Console.print(claimtag.create_desk(desk.path()))
     :lease(office, desk_id, size) =>
-      Console.print(state_files.lease(office.path(), desk_id, size).slip())
-    :accept(desk, slip) => state_files.accept(desk.path(), Lease.from_slip(slip))
-    :issue(desk) => Console.print(state_files.issue(desk.path()))
+      Console.print(claimtag.lease(office.path(), desk_id, size).slip())
+    :accept(desk, slip) => claimtag.accept(desk.path(), Lease.from_slip(slip))
+    :issue(desk) => Console.print(claimtag.issue(desk.path()))
     :status(file) => {
-      desk = state_files.read_desk(file.path())
+      desk = claimtag.read_desk(file.path())
       Console.print("id: {desk.id}\ncodes left: {desk.codes_left()}")
     }
     :verify(code, options) => {
       _ = if options.desk is some(file) {
-        state_files.read_desk(file.path()).verify(code)
+        claimtag.read_desk(file.path()).verify(code)
       } else {
         codes.verify(code)
       }
@@ -60,7 +60,7 @@ fn main() -> u8 {
       desks.Refusal(refusal) => io.report(refused_code, "claimtag: {refusal.message}")
       leases.DamagedSlip(reason) => io.report(refused_code, "claimtag: {reason}")
       offices.TooFewLeft(reason) => io.report(refused_code, "claimtag: {reason}")
-      state_files.Unreadable(reason) => io.report(file_error_code, "claimtag: {reason}")
+      claimtag.Unreadable(reason) => io.report(file_error_code, "claimtag: {reason}")
       io.Error(reason) => io.report(file_error_code, "claimtag: {reason}")
     }
   }

@@ -4,7 +4,7 @@ import server/scenarios {
   CommandResult, check_all_or_nothing, check_concurrent, power_loss, read_file, remove_file,
   run_command, write_file,
 }
-import ./leases { Block }
+import /leases { Block }
 
 fn with_tool(scene: fn()) { scenarios.run(main, autostart: false, scene) }
 

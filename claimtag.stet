@@ -28,7 +28,7 @@ pub fn create_office(path: Path) fails io.Error uses Clock, Log, Random, Timer, 
 }
 
 pub fn lease(office_path: Path, desk: DeskId, size: BlockSize) -> Lease
-    fails Unreadable | io.Error | offices.TooFewLeft {
+    fails Unreadable | io.Error | offices.TooFewLeft uses Clock, Log, Random, Timer, files {
   claim if succeeds { io.update returned _ }
 
   change(office_path, (edit office: Office) => office.lease(desk, size))
@@ -36,24 +36,26 @@ pub fn lease(office_path: Path, desk: DeskId, size: BlockSize) -> Lease
 
 // Fails if the file exists. The id is random, and not a name that someone chooses, so that a desk
 // that's set up again can't accept the slips that it has already used.
-pub fn create_desk(path: Path) -> DeskId fails io.Error {
+pub fn create_desk(path: Path) -> DeskId fails io.Error uses Clock, Log, Random, Timer, files {
   id = DeskId.of(random_id(1 << 32).hex(8)) else panic("32 bits are 8 hex digits")
   io.save_new(path, encode(Desk.new(id)))
   id
 }
 
-pub fn accept(desk_path: Path, granted: Lease) fails Unreadable | desks.Refusal | io.Error {
+pub fn accept(desk_path: Path, granted: Lease) fails Unreadable | desks.Refusal | io.Error
+    uses Clock, Log, Random, Timer, files {
   _ = change(desk_path, (edit desk: Desk) => desk.accept(granted))
 }
 
-pub fn issue(desk_path: Path) -> Text fails Unreadable | desks.Refusal | io.Error {
+pub fn issue(desk_path: Path) -> Text fails Unreadable | desks.Refusal | io.Error
+    uses Clock, Log, Random, Timer, files {
   claim if succeeds { io.update returned _ }
 
   change(desk_path, (edit desk: Desk) => desk.issue())
 }
 
 // Returns a copy of the desk to look at. To issue a code, call `issue`, which saves the change.
-pub fn read_desk(path: Path) -> Desk fails Unreadable | io.Error {
+pub fn read_desk(path: Path) -> Desk fails Unreadable | io.Error uses files.read {
   decode<Desk>(path, io.read(path))
 }
 

@@ -66,7 +66,7 @@ pub fn Desk.accept(edit self, lease: Lease) fails Refusal {
   @holdings.push(Holding { block: lease.block, issued: 0 })
 }
 
-// Returns the next code. Save the desk before you let anyone see it, as `state_files.issue` does.
+// Returns the next code. Save the desk before you let anyone see it, as `claimtag.issue` does.
 pub fn Desk.issue(edit self) -> Text fails Refusal {
   // It refuses exactly when every number that it holds has been issued.
   claim fails == every serial: Int {
