@@ -134,7 +134,7 @@ pub proof fn one_wrong_character_is_rejected(code: [u8], copied: [u8], at: Size)
   if is_code(copied) {
     values_differ(code[at], copied[at])
     spec change = value(copied[at]) - value(code[at])
-    prove imbalance(copied) - imbalance(code) == weight(at) * change by { cases at }
+    prove imbalance(copied) - imbalance(code) == weight(at) * change
     no_zero_divisors(weight(at), change)
   }
 }
@@ -152,7 +152,6 @@ pub proof fn a_swap_is_rejected(code: [u8], copied: [u8], first: Size, second: S
   spec change = value(code[second]) - value(code[first])
   prove imbalance(copied) - imbalance(code) == (weight(first) - weight(second)) * change by {
     cases first
-    cases second
   }
 
   no_zero_divisors(weight(first) - weight(second), change)
