@@ -18,3 +18,14 @@
 5. A code with one wrong character is rejected.
 6. A code with two different neighboring characters swapped is rejected, even if one of them is the
    check character.
+
+## Other rules
+- A code or a block counts as used once it's saved. If it's then lost, in a crash or with its output,
+  it's skipped for good. The office never takes unused numbers back.
+- A desk uses its blocks in the order that it accepted them.
+- Accepting a slip again succeeds and changes nothing. A block that overlaps a different one at that
+  desk is refused.
+- A desk's id is 32 random bits, so a desk that's set up again can't use its old slips. The office
+  keeps no list of desks, so a lease to a mistyped id wastes its block.
+- `new-office` and `new-desk` never replace a file, and no other command creates one.
+- Codes and slips may be typed in either case, but with no spaces. A desk's id is in lower case.
