@@ -19,6 +19,14 @@ pub type Desk { pub readonly id: DeskId, holdings: List<Holding> }
     every i in 0..j { not @holdings[i].block.overlaps(@holdings[j].block) }
   }
 
+  // A desk keeps its id, and never forgets a block that it has accepted.
+  claim every method { @id == old @id }
+  claim every method {
+    every block: Block {
+      if (old self).has_accepted(block) { @has_accepted(block) }
+    }
+  }
+
   // A desk never forgets that it has issued a number.
   claim every method {
     every serial: Int {
@@ -38,6 +46,7 @@ pub table Refusal | message: LogLine {
 // The id has to be one that no desk has had before, or that desk's slips would work here too.
 pub fn Desk.new(id: DeskId) -> Desk {
   claim result.id == id and every serial: Int { not result.holds(serial) }
+  claim every block: Block { not result.has_accepted(block) }
 
   Desk { id, holdings: [] }
 }
@@ -45,9 +54,23 @@ pub fn Desk.new(id: DeskId) -> Desk {
 // Adds a lease's block. Accepting a lease again changes nothing, so it's safe to retry.
 pub fn Desk.accept(edit self, lease: Lease) fails Refusal {
   spec is_new = every serial: Int { not (lease.block.has(serial) and (old self).holds(serial)) }
+  spec is_repeat = (old self).has_accepted(lease.block)
 
-  claim if lease.desk != @id { fails } else if is_new { succeeds }
-  claim if fails { identical(self, old self) }
+  claim if lease.desk != @id {
+    fails :other_desk
+  } else if is_new or is_repeat {
+    succeeds
+  } else {
+    fails :overlap
+  }
+
+  claim if fails or is_repeat { identical(self, old self) }
+  claim if succeeds {
+    every block: Block {
+      @has_accepted(block) == ((old self).has_accepted(block) or block == lease.block)
+    }
+  }
+
   claim every serial: Int { @has_issued(serial) == (old self).has_issued(serial) }
   claim if succeeds {
     every serial: Int {
@@ -73,7 +96,8 @@ pub fn Desk.issue(edit self) -> Text fails Refusal {
     if (old self).holds(serial) { (old self).has_issued(serial) }
   }
 
-  claim if fails { identical(self, old self) }
+  claim if fails { fails :run_out and identical(self, old self) }
+  claim every block: Block { @has_accepted(block) == (old self).has_accepted(block) }
   claim every serial: Int { @holds(serial) == (old self).holds(serial) }
 
   // The code is valid, and its number is one that the desk holds and has never issued.
@@ -108,6 +132,11 @@ pub fn Desk.verify(self, code: Str) -> Serial fails Mistake | Refusal {
 
 // Whether a number is in one of this desk's blocks.
 pub fn Desk.holds(self, serial: Int) -> Bool { @holdings.any(holding => holding.block.has(serial)) }
+
+// Whether this very block is one of the desk's, even if it's used up.
+pub spec fn Desk.has_accepted(self, block: Block) -> Bool {
+  any holding in @holdings { holding.block == block }
+}
 
 pub fn Desk.has_issued(self, serial: Int) -> Bool {
   @holdings.any(holding => holding.block.first <= serial < holding.block.first + holding.issued)
