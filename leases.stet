@@ -39,6 +39,9 @@ pub fn Lease.slip(self) -> Text {
 
 // Reads a slip, whose letters may be in either case.
 pub fn Lease.from_slip(slip: Str) -> Lease fails DamagedSlip {
+  // It reads nothing but what `slip` writes.
+  claim if succeeds { result.slip() == slip.lower_ascii() }
+
   text = slip.lower_ascii()
   lease = read_terms(text) else fail DamagedSlip {}
   if lease.slip() != text { fail DamagedSlip {} }
@@ -51,4 +54,44 @@ fn read_terms(slip: Str) -> Lease? {
   size = try BlockSize.of(try size_digits.to_int())
   if first + size > serial_count { return none }
   Lease { desk: try DeskId.of(desk), block: Block { first, size } }
+}
+
+// `typed` is the lease's slip, with any of its letters in capitals.
+pub proof fn a_slip_reads_back_in_any_case(lease: Lease, typed: Str) {
+  require typed.lower_ascii() == lease.slip()
+
+  claim Lease.from_slip(typed) == lease
+
+  terms_read_back(lease)
+}
+
+pub proof fn a_slip_reads_back(lease: Lease) {
+  claim Lease.from_slip(lease.slip()) == lease
+
+  prove every c in signed_decimal(lease.block.first) { c is '0'..='9' }
+  prove every c in signed_decimal(lease.block.size) { c is '0'..='9' }
+  prove every c in lease.slip().bytes { c is '0'..='9' | 'a'..='f' | '-' }
+  prove lease.slip().lower_ascii() == lease.slip()
+
+  terms_read_back(lease)
+}
+
+proof fn terms_read_back(lease: Lease) {
+  claim read_terms(lease.slip()) == lease
+
+  spec first = signed_decimal(lease.block.first)
+  spec size = signed_decimal(lease.block.size)
+  spec terms = lease.desk.bytes + ['-'] + first + ['-'] + size
+  spec checksum = crc.crc32(0, terms).hex(8).bytes
+  prove lease.slip().bytes == terms + ['-'] + checksum
+  prove not lease.desk.bytes.has('-')
+  prove not first.has('-')
+  prove not size.has('-')
+  prove not checksum.has('-')
+  parts_join(lease.desk.bytes, '-', first)
+  parts_join(lease.desk.bytes + ['-'] + first, '-', size)
+  parts_join(terms, '-', checksum)
+  prove lease.slip().bytes.parts('-') == [lease.desk.bytes, first, size, checksum]
+  int_reads_back(lease.block.first, 0)
+  int_reads_back(lease.block.size, 0)
 }

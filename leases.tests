@@ -1,17 +1,26 @@
-fn lease_of(block: Block) -> Lease { Lease { desk: "3fa91c07", block } }
+// Every desk id is some 32 bits in hex.
+fn lease_of(id: u32, block: Block) -> Lease { Lease { desk: id.hex(8), block } }
 
 test "a known slip" {
-  lease = lease_of(Block { first: 1000, size: 500 })
+  lease = lease_of(0x3fa9_1c07, Block { first: 1000, size: 500 })
   expect lease.slip() == "3fa91c07-1000-500-aef2e284"
   expect Lease.from_slip("3FA91C07-1000-500-AEF2E284") == lease
 }
 
-test "a slip reads back as its lease" (block: Block) {
-  expect Lease.from_slip(lease_of(block).slip()) == lease_of(block)
+test "a slip reads back as its lease" (id: u32, block: Block) {
+  lease = lease_of(id, block)
+  expect Lease.from_slip(lease.slip()) == lease
+  expect Lease.from_slip(lease.slip().upper_ascii()) == lease
 }
 
-test "a slip with a wrong, missing or swapped character is refused" (block: Block) {
-  slip = lease_of(block).slip()
+test "a slip reads back if its id looks like a number, or its block is at a limit" {
+  (first, size) = each((0, 1), (0, 2_476_099), (2_476_098, 1))
+  lease = lease_of(each(0, 0x1234_5678, 0x1e00_0005, 0xffff_ffff), Block { first, size })
+  expect Lease.from_slip(lease.slip()) == lease
+}
+
+test "a slip with a wrong, missing or swapped character is refused" (id: u32, block: Block) {
+  slip = lease_of(id, block).slip()
   for at in 0..slip.size {
     expect Lease.from_slip("{slip[..at]}{slip[at + 1..]}") fails DamagedSlip {}
     for wrong in "0123456789abcdef-+ ".chars {
