@@ -95,3 +95,56 @@ proof fn terms_read_back(lease: Lease) {
   int_reads_back(lease.block.first, 0)
   int_reads_back(lease.block.size, 0)
 }
+
+// A wrong digit could otherwise give a desk part of another desk's block.
+pub proof fn one_wrong_character_is_refused(lease: Lease, typed: Str, at: Size, wrong: u8) {
+  require at < lease.slip().size, wrong != lease.slip()[at]
+  require typed.lower_ascii().bytes == lease.slip().bytes.with_item_at(at, wrong)
+
+  claim Lease.from_slip(typed) fails DamagedSlip {}
+
+  if Lease.from_slip(typed) returns other {
+    slip_has_its_checksum(lease)
+    slip_has_its_checksum(other)
+    a_change_breaks_the_checksum(lease.slip().bytes, at, wrong)
+  }
+}
+
+// Whether the text ends in a dash, and the checksum of all that's before the dash.
+spec fn has_its_checksum(text: [u8]) -> Bool {
+  dash = text.size - 9
+  dash >= 0 and text[dash] == '-' and text[dash + 1..] == crc.crc32_of(0, text[..dash]).hex(8).bytes
+}
+
+proof fn slip_has_its_checksum(lease: Lease) {
+  claim has_its_checksum(lease.slip().bytes)
+
+  spec terms = "{lease.desk}-{lease.block.first}-{lease.block.size}".bytes
+  prove lease.slip().bytes == terms + ['-'] + crc.crc32_of(0, terms).hex(8).bytes
+  prove lease.slip().size == terms.size + 9
+  prove lease.slip().bytes[..terms.size] == terms
+}
+
+proof fn a_change_breaks_the_checksum(text: [u8], at: Size, wrong: u8) {
+  require has_its_checksum(text), at < text.size, wrong != text[at]
+
+  claim not has_its_checksum(text.with_item_at(at, wrong))
+
+  spec dash = text.size - 9
+  spec changed = text.with_item_at(at, wrong)
+  if at < dash {
+    prove changed[..dash] == text[..dash].with_item_at(at, wrong)
+    prove changed[dash + 1..] == text[dash + 1..]
+    crc.crc32_shows_change(0, text[..dash], at, wrong)
+    checksums_print_differently(crc.crc32_of(0, text[..dash]), crc.crc32_of(0, changed[..dash]))
+  } else if at > dash {
+    prove changed[..dash] == text[..dash]
+    prove changed[dash + 1..][at - dash - 1] != text[dash + 1..][at - dash - 1]
+  }
+}
+
+proof fn checksums_print_differently(a: u32, b: u32) {
+  require a != b
+
+  claim a.hex(8) != b.hex(8)
+}
