@@ -9,9 +9,14 @@ must only panic explicitly
 import clock { random_id }
 import io
 import json { Json }
+import system { Disk, Fs }
+import ./codes { is_code, serial_of }
 import ./desks { Desk }
 import ./leases { BlockSize, DeskId, Lease }
 import ./offices { Office }
+
+// A file is only ever written by `change`, or by a call that can't replace one.
+claim never uses files except [files.read, change, io.save_new]
 
 // The file is damaged, or holds some other kind of state.
 pub data Unreadable { file: Text, reason: json.Error }
@@ -29,7 +34,17 @@ pub fn create_office(path: Path) fails io.Error uses Clock, Log, Random, Timer, 
 
 pub fn lease(office_path: Path, desk: DeskId, size: BlockSize) -> Lease
     fails Unreadable | io.Error | offices.TooFewLeft uses Clock, Log, Random, Timer, files {
-  claim if succeeds { io.update returned _ }
+  claim if succeeds { was_updated<Office>(office_path) }
+
+  // The block starts where the file's leases ended, and the saved office counts all of it.
+  claim if succeeds {
+    last decode<Office> returned was
+      and last encode<Office>(now) returned _
+      and result.desk == desk
+      and result.block.first == was.leased
+      and result.block.size == size
+      and now.leased == was.leased + size
+  }
 
   change(office_path, (edit office: Office) => office.lease(desk, size))
 }
@@ -44,12 +59,42 @@ pub fn create_desk(path: Path) -> DeskId fails io.Error uses Clock, Log, Random,
 
 pub fn accept(desk_path: Path, granted: Lease) fails Unreadable | desks.Refusal | io.Error
     uses Clock, Log, Random, Timer, files {
+  claim if succeeds { was_updated<Desk>(desk_path) }
+
+  // The saved desk has the lease's block too, and remembers just the numbers that it had issued.
+  claim if succeeds {
+    last decode<Desk> returned was
+      and last encode<Desk>(now) returned _
+      and now.id == was.id
+      and now.id == granted.desk
+      and now.has_accepted(granted.block)
+      and every serial: Int {
+        now.holds(serial) == (was.holds(serial) or granted.block.has(serial))
+          and now.has_issued(serial) == was.has_issued(serial)
+      }
+  }
+
   _ = change(desk_path, (edit desk: Desk) => desk.accept(granted))
 }
 
 pub fn issue(desk_path: Path) -> Text fails Unreadable | desks.Refusal | io.Error
     uses Clock, Log, Random, Timer, files {
-  claim if succeeds { io.update returned _ }
+  claim if succeeds { was_updated<Desk>(desk_path) }
+
+  // The code's number was unused in the file, and the saved desk adds it to those it has issued.
+  claim if succeeds {
+    last decode<Desk> returned was
+      and last encode<Desk>(now) returned _
+      and is_code(result.bytes)
+      and was.holds(serial_of(result.bytes))
+      and not was.has_issued(serial_of(result.bytes))
+      and now.id == was.id
+      and every serial: Int {
+        now.holds(serial) == was.holds(serial)
+          and now.has_issued(serial)
+            == (was.has_issued(serial) or serial == serial_of(result.bytes))
+      }
+  }
 
   change(desk_path, (edit desk: Desk) => desk.issue())
 }
@@ -64,7 +109,13 @@ fn change<State: Json + Owned, Result: Owned, E>(
   path: Path,
   action: pure fn(edit State) -> Result fails E,
 ) -> Result {
-  claim if succeeds { io.update returned _ }
+  // It decodes only what it has just read, and writes only what it has just encoded.
+  claim before decode<State>(_, saved) { last Fs.read returned :ok(found) and found == saved }
+  claim before Disk.write_at(_, _, written) {
+    last encode<State> returned contents and written == contents
+  }
+
+  claim if succeeds { was_updated<State>(path) }
 
   var outcome: Result? = none
   io.update(path, contents => {
@@ -78,8 +129,40 @@ fn change<State: Json + Owned, Result: Owned, E>(
   outcome else panic("a successful update has called its closure")
 }
 
-fn encode<State: Json>(state: State) -> List<u8> { concat([json.encode(state), "\n"]) }
+fn encode<State: Json>(state: State) -> List<u8> {
+  claim stands_for(result, state)
+
+  concat([json.encode(state), "\n"])
+}
 
 fn decode<State: Json + Owned>(path: Path, saved: [u8]) -> State {
+  claim if succeeds { stands_for(saved, result) }
+
   json.decode_saved<State>(saved) catch reason { fail Unreadable { file: path.display(), reason } }
 }
+
+// Whether a file with these contents is read as this state.
+spec fn stands_for<State: Json>(contents: [u8], state: State) -> Bool {
+  is_utf8(json.unmarked(contents)) and json.means_as_saved(json.unmarked(contents), state)
+}
+
+// Whether there was just one update, which was of this file, and succeeded. The state that was last
+// decoded is one that it read from the disk, and the one that was last encoded is what it left
+// there. So a claim about those two states is a claim about the file.
+spec fn was_updated<State: Json + Owned>(path: Path) -> Bool {
+  io.update.calls.size <= 1
+    and io.update(path) returned _
+    and last decode<State>(_, saved) returned _
+    and (any Fs.read returned :ok(found) { found == saved })
+    and last encode<State> returned contents
+    and (was_written(contents) or was_kept(contents))
+}
+
+spec fn was_written(contents: [u8]) -> Bool {
+  last Disk.write_at(_, 0, written) returned :done
+    and written == contents
+    and last Disk.publish returned :done
+}
+
+// An update that changes no byte, as for a repeated slip, doesn't replace the file.
+spec fn was_kept(contents: [u8]) -> Bool { last Fs.read returned :ok(found) and found == contents }
