@@ -141,6 +141,12 @@ fn decode<State: Json + Owned>(path: Path, saved: [u8]) -> State {
   json.decode_saved<State>(saved) catch reason { fail Unreadable { file: path.display(), reason } }
 }
 
+// A restart changes nothing, so the rule in proved.stet holds across restarts too.
+pub proof fn a_saved_state_reads_back(path: Path, office: Office, desk: Desk) {
+  claim identical(decode<Office>(path, encode(office)), office)
+  claim identical(decode<Desk>(path, encode(desk)), desk)
+}
+
 // Whether a file with these contents is read as this state.
 spec fn stands_for<State: Json>(contents: [u8], state: State) -> Bool {
   is_utf8(json.unmarked(contents)) and json.means_as_saved(json.unmarked(contents), state)

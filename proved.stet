@@ -1,0 +1,138 @@
+// The main rule, stated whole: the desks that one office leases to never issue a code twice.
+//
+// This file is only here for its proofs. It calls the real office, slips and desks, in any order.
+
+import ./codes { is_code, serial_of }
+import ./desks { Desk }
+import ./leases { Block, BlockSize, DeskId, Lease }
+import ./offices { Office }
+
+// Desks and slips are numbered in the order that they were made. Any slip may be taken to any desk,
+// early, late, again or never. A restart isn't here, since a saved state reads back unchanged.
+pub type Event =
+  | new_desk(id: DeskId)
+  | lease(id: DeskId, size: BlockSize)
+  | accept(desk: Size, slip: Size)
+  | issue(desk: Size)
+
+// Returns every code that any desk issues. An event that's refused doesn't stop the others.
+pub fn codes_issued(events: [Event]) -> List<Text> {
+  claim every j in 0..result.size {
+    every i in 0..j { result[i] != result[j] }
+  }
+
+  claim every code in result { is_code(code.bytes) }
+
+  var festival = Festival { office: Office.new(), leases: [], desks: [], issued: [] }
+  for event in events {
+    match event {
+      :new_desk(id) => festival.new_desk(id)
+      :lease(id, size) => festival.lease(id, size)
+      :accept(desk, slip) => if desk < festival.desks.size and slip < festival.leases.size {
+        festival.accept(desk, slip)
+      }
+      :issue(desk) => if desk < festival.desks.size { festival.issue(desk) }
+    }
+  }
+
+  festival.issued
+}
+
+type Festival { office: Office, leases: List<Lease>, desks: List<Desk>, issued: List<Text> }
+  // The office has counted every lease, and no two of them share a number.
+  claim every lease in @leases { lease.block.first + lease.block.size <= @office.leased }
+  claim in_order(@leases)
+
+  // Each desk has its own id, and only blocks that were leased to that id.
+  claim every j in 0..@desks.size {
+    every i in 0..j { @desks[i].id != @desks[j].id }
+  }
+  claim every desk in @desks { has_only_its_leases(desk, @leases) }
+
+  // Each code is valid, is remembered by a desk, and has come out once.
+  claim every code in @issued { is_code(code.bytes) }
+  claim every code in @issued {
+    any desk in @desks { desk.has_issued(serial_of(code.bytes)) }
+  }
+  claim every j in 0..@issued.size {
+    every i in 0..j { serial_of(@issued[i].bytes) != serial_of(@issued[j].bytes) }
+  }
+
+spec fn in_order(granted: [Lease]) -> Bool {
+  every j in 0..granted.size {
+    every i in 0..j {
+      granted[i].block.first + granted[i].block.size <= granted[j].block.first
+    }
+  }
+}
+
+spec fn has_only_its_leases(desk: Desk, granted: [Lease]) -> Bool {
+  every block: Block {
+    if desk.has_accepted(block) {
+      any lease in granted { lease.desk == desk.id and lease.block == block }
+    }
+  }
+}
+
+// The rule assumes that no two desks draw the same id, so a second desk with one is left out.
+fn Festival.new_desk(edit self, id: DeskId) {
+  if @desks.all(desk => desk.id != id) { @desks.push(Desk.new(id)) }
+}
+
+fn Festival.lease(edit self, id: DeskId, size: BlockSize) {
+  granted = @office.lease(id, size) catch _ { return }
+  @leases.push(granted)
+}
+
+fn Festival.accept(edit self, desk: Size, slip: Size) {
+  require desk < @desks.size, slip < @leases.size
+
+  // A desk never turns down a slip that its office wrote for it.
+  claim if @leases[slip].desk == @desks[desk].id { @desks[desk].has_accepted(@leases[slip].block) }
+
+  proof leases.a_slip_reads_back(@leases[slip])
+  granted = Lease.from_slip(@leases[slip].slip()) catch _ { return }
+  prove granted == @leases[slip]
+  proof a_lease_is_new_or_repeated(@desks[desk], @leases, slip)
+  spec before = @desks[desk]
+  @desks[desk].accept(granted) catch _ { return }
+  prove has_only_its_leases(before, @leases)
+  prove has_only_its_leases(@desks[desk], @leases)
+}
+
+fn Festival.issue(edit self, desk: Size) {
+  require desk < @desks.size
+
+  spec before = @desks
+  code = @desks[desk].issue() catch _ { return }
+  spec serial = serial_of(code.bytes)
+  prove before[desk].holds(serial)
+  prove every other in 0..before.size {
+    if other != desk { not before[other].has_issued(serial) }
+  } by {
+    desks_share_no_number(before[desk], before[other], @leases, serial)
+  }
+
+  prove every earlier in @issued { serial_of(earlier.bytes) != serial }
+  @issued.push(code)
+}
+
+proof fn desks_share_no_number(a: Desk, b: Desk, granted: [Lease], serial: Int) {
+  require in_order(granted), has_only_its_leases(a, granted), has_only_its_leases(b, granted)
+  require 0 <= serial < codes.serial_count, a.id != b.id, a.holds(serial)
+
+  claim not b.holds(serial) and not b.has_issued(serial)
+
+  prove any lease in granted { lease.desk == a.id and lease.block.has(serial) }
+  prove if b.holds(serial) {
+    any lease in granted { lease.desk == b.id and lease.block.has(serial) }
+  }
+}
+
+proof fn a_lease_is_new_or_repeated(desk: Desk, granted: [Lease], at: Size) {
+  require in_order(granted), has_only_its_leases(desk, granted), at < granted.size
+
+  claim every serial: Int {
+    if granted[at].block.has(serial) and desk.holds(serial) { desk.has_accepted(granted[at].block) }
+  }
+}

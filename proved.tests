@@ -1,0 +1,24 @@
+// The rule would also hold of a festival that issued nothing, so this shows that codes come out.
+test "desks issue their own blocks, from slips that come late, twice or to the wrong desk" {
+  events: List<Event> = [
+    :new_desk("0000000a"),
+    :lease("0000000a", 2),
+    :lease("0000000b", 1),
+    :lease("0000000a", 1),
+    :new_desk("0000000b"),
+    :accept(1, 0),  // This slip is the other desk's.
+    :issue(1),
+    :accept(0, 2),
+    :accept(0, 0),
+    :accept(1, 1),
+    :issue(0),
+    :issue(1),
+    :accept(1, 1),  // This one is used up.
+    :issue(1),
+    :issue(0),
+    :issue(0),
+    :issue(0),
+  ]
+
+  expect codes_issued(events).map(code => codes.verify(code)) == [3, 2, 0, 1]
+}
