@@ -29,6 +29,11 @@ Unreadable is Shown {
 
 // Fails if the file exists, since starting again would lease the same numbers again.
 pub fn create_office(path: Path) fails io.Error uses Clock, Log, Random, Timer, files {
+  claim never uses files except [io.save_new]
+  claim if succeeds {
+    was_created<Office>(path) and last encode<Office>(office) returned _ and office.leased == 0
+  }
+
   io.save_new(path, encode(Office.new()))
 }
 
@@ -52,6 +57,13 @@ pub fn lease(office_path: Path, desk: DeskId, size: BlockSize) -> Lease
 // Fails if the file exists. The id is random, and not a name that someone chooses, so that a desk
 // that's set up again can't accept the slips that it has already used.
 pub fn create_desk(path: Path) -> DeskId fails io.Error uses Clock, Log, Random, Timer, files {
+  claim never uses files except [io.save_new]
+  claim if succeeds {
+    was_created<Desk>(path)
+      and last encode<Desk>(desk) returned _
+      and identical(desk, Desk.new(result))
+  }
+
   id = DeskId.of(random_id(1 << 32).hex(8)) else panic("32 bits are 8 hex digits")
   io.save_new(path, encode(Desk.new(id)))
   id
@@ -150,6 +162,11 @@ pub proof fn a_saved_state_reads_back(path: Path, office: Office, desk: Desk) {
 // Whether a file with these contents is read as this state.
 spec fn stands_for<State: Json>(contents: [u8], state: State) -> Bool {
   is_utf8(json.unmarked(contents)) and json.means_as_saved(json.unmarked(contents), state)
+}
+
+// Whether this file was created, with the state that was last encoded.
+spec fn was_created<State: Json>(path: Path) -> Bool {
+  last encode<State> returned contents and last io.save_new(path, contents) returned _
 }
 
 // Whether there was just one update, which was of this file, and succeeded. The state that was last

@@ -214,22 +214,94 @@ test "no code is printed twice, whatever races, crashes or loses power" with sce
   })
 }
 
+fn expect_no_overlap(runs: [CommandResult]) {
+  var leased = Set<Int>()
+  for ran in runs {
+    for slip in ran.stdout.lines() {
+      block = Lease.from_slip(slip).block
+      for serial in block.first..block.first + block.size {
+        expect not leased.has(serial)
+        leased.add(serial)
+      }
+    }
+  }
+}
+
 test "no two printed slips overlap, whatever races, crashes or loses power" with scenarios {
   with_tool(() => {
     _ = output_of("new-office office")
     var runs = simulate(() => tasks.map_index(3, _ => run_command("lease office 0000000a 2")))
     power_loss()
     runs.push(CommandResult { stdout: output_of("lease office 0000000a 2") })
+    expect_no_overlap(runs)
+  })
+}
 
-    var leased = Set<Int>()
-    for ran in runs {
-      for slip in ran.stdout.lines() {
-        block = Lease.from_slip(slip).block
-        for serial in block.first..block.first + block.size {
-          expect not leased.has(serial)
-          leased.add(serial)
-        }
+fn already_exists(file: Str) -> CommandResult {
+  CommandResult { exit_code: 3, stderr: "claimtag: \"{file}\": it already exists\n" }
+}
+
+test "of three commands that create one file at once, exactly one succeeds" with scenarios {
+  with_tool(() => {
+    commands = ["new-office", each("new-office", "new-desk"), "new-desk"]
+    runs = simulate(only: [], () => tasks.map(commands, command => run_command("{command} state")))
+    expect runs.map(ran => ran.exit_code).sorted() == [0, 3, 3]
+    for at, ran in runs {
+      if ran.exit_code != 0 {
+        expect ran == already_exists("state")
+      } else if commands[at] == "new-desk" {
+        expect output_of("status state") == "id: {ran.stdout}codes left: 0"
+      } else {
+        expect read_file("state") == "\{\"leased\":0}\n"
       }
+    }
+  })
+}
+
+test "whatever fails, new-office and new-desk leave an existing file as it was" with scenarios {
+  with_festival(_ => {
+    _ = output_of("issue north")
+    (command, file) = (each("new-office", "new-desk"), each("office", "north"))
+    before = read_file(file)
+    ran = simulate(() => run_command("{command} {file}"))
+    expect ran.exit_code != 0 and ran.stdout == ""
+    expect read_file(file) == before
+
+    power_loss()
+    expect run_command("{command} {file}") == already_exists(file)
+    expect read_file(file) == before
+  })
+}
+
+test "an office is created once, whatever races, crashes or loses power" with scenarios {
+  with_tool(() => {
+    // Each clerk leases straight away, so a file that was replaced would lease a block again.
+    clerks = simulate(() => tasks.map_index(2, _ => {
+      (run_command("new-office office"), run_command("lease office 0000000a 2"))
+    }))
+
+    power_loss()
+
+    creations = clerks.map(((created, _)) => created) + [run_command("new-office office")]
+    expect creations.count(ran => ran.exit_code == 0) <= 1
+
+    // This would fail if a creation that was cut short had left half a file.
+    later = CommandResult { stdout: output_of("lease office 0000000a 2") }
+    expect_no_overlap(clerks.map(((_, leased)) => leased) + [later])
+  })
+}
+
+test "a desk keeps the id that was printed, whatever races, crashes or loses power" with scenarios {
+  with_tool(() => {
+    var runs = simulate(() => tasks.map_index(2, _ => run_command("new-desk north")))
+    power_loss()
+    runs.push(run_command("new-desk north"))
+
+    // This would fail if a creation that was cut short had left half a file.
+    status = output_of("status north")
+    expect runs.count(ran => ran.stdout != "") <= 1
+    for ran in runs {
+      if ran.exit_code == 0 or ran.stdout != "" { expect status == "id: {ran.stdout}codes left: 0" }
     }
   })
 }

@@ -45,3 +45,19 @@ test "$(wc -l < codes)" -eq 200
 test "$(sort -u codes | wc -l)" -eq 200
 test "$(grep -c 'no codes left' refusals)" -eq 40
 while read -r issued; do expect 0 valid verify "$issued"; done < codes
+
+# Eight clerks create one office and one desk at once, and each then leases a number.
+for _ in $(seq 8); do
+  {
+    if "$PROGRAM" new-office contested; then echo created >> offices; fi
+    "$PROGRAM" lease contested 0000000a 1 >> slips
+    "$PROGRAM" new-desk east >> ids || true
+  } 2>> losers &
+done
+wait
+
+test "$(wc -l < offices)" -eq 1
+test "$(sort -u slips | wc -l)" -eq 8
+test "$(grep -c 'already exists' losers)" -eq 14
+expect 0 "id: $(cat ids)
+codes left: 0" status east
