@@ -37,6 +37,12 @@ test "a saved desk that could repeat a code isn't read" {
   ) fails json.Error { .. }
 }
 
+// Read as empty, it could accept its old slips again.
+test "a saved desk that has lost its list of blocks isn't read" {
+  saved = each(`{"id":"0000000a"}`, `{"id":"0000000a","holdings":null}`)
+  expect json.decode_saved<Desk>(saved) fails json.Error { .. }
+}
+
 // The numbers are small, so that blocks often touch, overlap and repeat.
 type SmallSerial = Int where 0 <= it < 12
 type SmallSize = Int where 1 <= it <= 4

@@ -214,6 +214,23 @@ test "no code is printed twice, whatever races, crashes or loses power" with sce
   })
 }
 
+test "an accept never undoes an issue, whatever races, crashes or loses power" with scenarios {
+  with_festival(slip => {
+    top_up = output_of("lease office {id_of(slip)} 1")
+    commands = ["issue north", "accept north {top_up}", "accept north {slip}"]
+    var runs = simulate(() => tasks.map(commands, command => run_command(command)))
+    power_loss()
+
+    // An attendant tries again only if the first try didn't succeed.
+    if runs[1].exit_code != 0 { _ = output_of(commands[1]) }
+    for _ in 0..4 { runs.push(run_command("issue north")) }
+    expect run_command("issue north") == run_out()
+
+    serials = runs.flat_map(ran => ran.stdout.lines().map(code => codes.verify(code)))
+    expect serials == [0, 1, 2, 5] or (runs[0].exit_code != 0 and serials == [1, 2, 5])
+  })
+}
+
 fn expect_no_overlap(runs: [CommandResult]) {
   var leased = Set<Int>()
   for ran in runs {
