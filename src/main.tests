@@ -2,7 +2,7 @@
 import tasks
 import server/scenarios {
   CommandResult, check_all_or_nothing, check_concurrent, power_loss, read_file, remove_file,
-  run_command, write_file,
+  run_command, set_disk_fault, write_file,
 }
 import /leases { Block }
 
@@ -275,18 +275,35 @@ test "of three commands that create one file at once, exactly one succeeds" with
   })
 }
 
-test "whatever fails, new-office and new-desk leave an existing file as it was" with scenarios {
+test "on a failing disk, new-office and new-desk leave an existing file as it was" with scenarios {
   with_festival(_ => {
-    _ = output_of("issue north")
     (command, file) = (each("new-office", "new-desk"), each("office", "north"))
     before = read_file(file)
-    ran = simulate(() => run_command("{command} {file}"))
-    expect ran.exit_code != 0 and ran.stdout == ""
-    expect read_file(file) == before
 
-    power_loss()
+    // The fault is optional, since a command that sees the file needn't write at all.
+    set_disk_fault(each(:ok, :full, :error), optional: true)
     expect run_command("{command} {file}") == already_exists(file)
+    set_disk_fault(:ok)
+    power_loss()
     expect read_file(file) == before
+  })
+}
+
+test "a file in use is never created again, whatever races, crashes or loses power" with scenarios {
+  with_festival(_ => {
+    _ = output_of("issue north")
+    (file, commands, count_before, count_after) = each(
+      ("office", ["new-office office", "lease office 0000000a 2"], `"leased":5`, `"leased":7`),
+      ("north", ["new-desk north", "issue north"], `"issued":1`, `"issued":2`),
+    )
+
+    before = read_file(file) else panic("the festival has this file")
+    runs = simulate(() => tasks.map(commands, command => run_command(command)))
+    power_loss()
+    expect runs[0].exit_code != 0 and runs[0].stdout == ""
+    expect run_command(commands[0]) == already_exists(file)
+    expect read_file(file) == before.replace(count_before, count_after)
+      or (runs[1].exit_code != 0 and read_file(file) == before)
   })
 }
 
