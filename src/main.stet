@@ -29,6 +29,24 @@ const refused_code: u8 = 1
 const file_error_code: u8 = 3
 
 fn run(command: Command) {
+  // A code, a slip or an id is printed only once the library has saved it, in the file that was
+  // named.
+  claim before Console.print(line) {
+    match command {
+      :new_desk(desk) => last claimtag.create_desk(desk.path()) returned id and line == id
+      :lease(office, desk_id, size) => last claimtag.lease(
+        office.path(),
+        desk_id,
+        size,
+      ) returned granted and line == granted.slip()
+      :issue(desk) => last claimtag.issue(desk.path()) returned code and line == code
+      :status(_) | :verify(_, _) => true
+      :new_office(_) | :accept(_, _) => false
+    }
+  }
+
+  claim Console.print.calls.size <= 1
+
   match command {
     :new_office(office) => claimtag.create_office(office.path())
     :new_desk(desk) => Console.print(claimtag.create_desk(desk.path()))
