@@ -47,6 +47,7 @@ pub table Refusal | message: LogLine {
 pub fn Desk.new(id: DeskId) -> Desk {
   claim result.id == id and every serial: Int { not result.holds(serial) }
   claim every block: Block { not result.has_accepted(block) }
+  claim result.unused() == 0
 
   Desk { id, holdings: [] }
 }
@@ -65,6 +66,7 @@ pub fn Desk.accept(edit self, lease: Lease) fails Refusal {
   }
 
   claim if fails or is_repeat { identical(self, old self) }
+  claim if succeeds and not is_repeat { @unused() == (old self).unused() + lease.block.size }
   claim if succeeds {
     every block: Block {
       @has_accepted(block) == ((old self).has_accepted(block) or block == lease.block)
@@ -95,6 +97,10 @@ pub fn Desk.issue(edit self) -> Text fails Refusal {
   claim fails == every serial: Int {
     if (old self).holds(serial) { (old self).has_issued(serial) }
   }
+
+  // So a block of 500 gives 500 codes, no more and no fewer.
+  claim fails == ((old self).unused() == 0)
+  claim if succeeds { @unused() == (old self).unused() - 1 }
 
   claim if fails { fails :run_out and identical(self, old self) }
   claim every block: Block { @has_accepted(block) == (old self).has_accepted(block) }
@@ -142,7 +148,14 @@ pub fn Desk.has_issued(self, serial: Int) -> Bool {
   @holdings.any(holding => holding.block.first <= serial < holding.block.first + holding.issued)
 }
 
+// How many of the desk's numbers haven't been issued.
+pub spec fn Desk.unused(self) -> Int {
+  @holdings.sum(holding => holding.block.size - holding.issued)
+}
+
 pub fn Desk.codes_left(self) -> Int {
+  claim result == @unused()
+
   left = @holdings.sum(holding => i128(holding.block.size - holding.issued))
   Int.of(left) else panic("blocks that don't overlap have at most serial_count numbers")
 }
