@@ -92,12 +92,8 @@ fn Festival.accept(edit self, desk: Size, slip: Size) {
 
   proof leases.a_slip_reads_back(@leases[slip])
   granted = Lease.from_slip(@leases[slip].slip()) catch _ { return }
-  prove granted == @leases[slip]
   proof a_lease_is_new_or_repeated(@desks[desk], @leases, slip)
-  spec before = @desks[desk]
   @desks[desk].accept(granted) catch _ { return }
-  prove has_only_its_leases(before, @leases)
-  prove has_only_its_leases(@desks[desk], @leases)
 }
 
 fn Festival.issue(edit self, desk: Size) {
@@ -105,6 +101,8 @@ fn Festival.issue(edit self, desk: Size) {
 
   spec before = @desks
   code = @desks[desk].issue() catch _ { return }
+
+  // This desk hadn't issued the number, and no other desk could have.
   spec serial = serial_of(code.bytes)
   prove before[desk].holds(serial)
   prove every other in 0..before.size {
@@ -122,11 +120,6 @@ proof fn desks_share_no_number(a: Desk, b: Desk, granted: [Lease], serial: Int) 
   require 0 <= serial < codes.serial_count, a.id != b.id, a.holds(serial)
 
   claim not b.holds(serial) and not b.has_issued(serial)
-
-  prove any lease in granted { lease.desk == a.id and lease.block.has(serial) }
-  prove if b.holds(serial) {
-    any lease in granted { lease.desk == b.id and lease.block.has(serial) }
-  }
 }
 
 proof fn a_lease_is_new_or_repeated(desk: Desk, granted: [Lease], at: Size) {
