@@ -8,6 +8,9 @@
   one meaning.
 - **What if a state file is copied, or restored from a backup?** An offline desk can't tell, and
   would repeat codes. We assume one office file for a festival, and one live copy of each file.
+- **Are 32 random bits enough for a desk's id?** Two desks that drew the same id could both accept
+  one slip, and would then repeat codes. Among 100 desks, the chance of such a pair is about one in
+  a million. We assume that ids differ, since a longer one would be harder to read out.
 
 ## Rules that must always hold
 1. No code is issued twice, by one desk or by two, whatever crashes, restarts or runs at once.

@@ -57,21 +57,59 @@ Those calls open files by their paths, so in your package.stet, end the package'
 JSON) after each change, before anyone sees the slip or the code.
 
 ## What's proved, and what's tested
-Proved:
+### Proved
+**No code is issued twice** (proved.stet). Take one office, and any number of desks with different
+ids. Whatever the order of leases, accepts and issues, no code comes out twice, even if slips arrive
+late, twice or at the wrong desk. Every code verifies, and a desk accepts every slip that the office
+wrote for it.
+
+Codes:
 - Each serial number has its own code, which verifies and gives that number back.
-- A code with one wrong character is rejected. So is one with any two different characters swapped,
-  neighbors or not, including the check character. A letter's two cases count as one character.
+- A code with one wrong ASCII character is rejected, as is any text with a character that isn't
+  ASCII. So is a code with any two different characters swapped, neighbors or not, including the
+  check character. A letter's two cases count as one character.
+
+Slips:
+- A slip reads back as its lease, in either case.
+- A slip with one wrong ASCII character is refused.
+
+An office or a desk in memory:
 - An office never leases a number twice, and refuses only when too few are left.
 - A desk never issues a number twice, issues only from the leases that it has accepted, and refuses
-  exactly when those are used up. It accepts no lease that names another desk.
+  exactly when those are used up. Its count of codes left is exact.
+- A desk refuses a lease exactly when it names another desk, or overlaps a different block that the
+  desk has. Accepting a lease again succeeds and changes nothing.
 - A desk's own verification passes exactly the codes that it has issued.
 
-Those are about an office or a desk in memory. Between runs and machines, it's proved only that the
-library returns a code or a lease after an update of the file has succeeded. The rest is tested:
-- No code or block comes out twice across restarts, simultaneous commands, kills, power cuts and
-  failing disks. Those are simulated, and the built command is also raced on a real disk.
-- A slip carries its lease unchanged, and a miscopied one is refused.
-- The count of codes left, and the command's output and exit codes.
+Files:
+- An office or a desk reads back unchanged from the bytes that are saved for it.
+- `claimtag.issue` returns only a code that was unused in the state that it read, and is recorded in
+  the state that it saved. The same goes for `claimtag.lease` and its block.
+- After `claimtag.accept` succeeds, the saved desk has the block, and has forgotten no code.
+- `create_office` and `create_desk` write only by `io.save_new`, which refuses an existing file. The
+  id that's returned is the one that was saved.
+- `issue`, `lease` and `new-desk` print only what the library returned for the file that was named.
 
-Each time that a desk's file is read, it's checked for overlapping blocks and impossible counts. An
-edit that leaves a file plausible, such as a lower count, isn't noticed.
+### Where the proofs stop
+- They assume one office, one live copy of each file, and that no two desks draw the same id. Among
+  100 desks, the chance that two do is about one in a million. Such a pair would repeat codes only
+  if both were given the same slip.
+- The main rule takes events one at a time, and each claim about a file covers one call. That
+  commands take turns at a file, that a save survives a crash, and that `io.save_new` never replaces
+  a file are up to Stet's `io` and the disk, and are only tested here. A disk with no journal, such
+  as a FAT memory stick, can lose a file in a power cut.
+- The claims about files cover the calls that succeed. That those calls do succeed on a healthy
+  disk, and what a failed one leaves behind, is only tested.
+
+### Only tested
+- No code or block comes out twice across simultaneous commands, kills, power cuts and failing
+  disks. Under the same faults, `new-office` and `new-desk` never replace a file or leave half of
+  one. The faults are simulated, and the built command is also raced on a real disk.
+- A slip with a character missing, or with two neighbors swapped, is refused.
+- A desk uses its blocks in the order that it accepted them.
+- The alphabet has no characters that look alike.
+- The rest of the command: `accept`, `status`, `verify`, its messages and its exit codes.
+
+### Checked at run time
+Each time that a file is read, it's checked for impossible counts, and a desk's for overlapping
+blocks. An edit that leaves a file plausible, such as a lower count, isn't noticed.
