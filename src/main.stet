@@ -46,6 +46,7 @@ fn run(command: Command) {
   }
 
   claim Console.print.calls.size <= 1
+  claim never uses Stdout except [Console.print]
 
   match command {
     :new_office(office) => claimtag.create_office(office.path())
