@@ -1,8 +1,10 @@
 // These tests run the real main on a simulated machine.
+import file_details
+import system
 import tasks
 import server/scenarios {
-  CommandResult, check_all_or_nothing, check_concurrent, power_loss, read_file, remove_file,
-  run_command, set_disk_fault, write_file,
+  CommandResult, check_all_or_nothing, check_concurrent, main_host, power_loss, read_file,
+  remove_file, run_command, set_disk_fault, write_file,
 }
 import /leases { Block }
 
@@ -337,5 +339,16 @@ test "a desk keeps the id that was printed, whatever races, crashes or loses pow
     for ran in runs {
       if ran.exit_code == 0 or ran.stdout != "" { expect status == "id: {ran.stdout}codes left: 0" }
     }
+  })
+}
+
+test "a file with a hard link doesn't give out one code or block twice" with scenarios {
+  with_festival(_ => {
+    (file, command, terms) = each(("north", "issue", ""), ("office", "lease", " 0000000a 2"))
+    main_host().run_function(() => file_details.make_hard_link(system.any_path(file), "other"))
+
+    first = run_command("{command} {file}{terms}")
+    second = run_command("{command} other{terms}")
+    expect first.stdout == "" or first.stdout != second.stdout
   })
 }
