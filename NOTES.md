@@ -31,4 +31,6 @@
 - A desk's id is 32 random bits, so a desk that's set up again can't use its old slips. The office
   keeps no list of desks, so a lease to a mistyped id wastes its block.
 - `new-office` and `new-desk` never replace a file, and no other command creates one.
+- A file that has a hard link can still be read by `status` and `verify`. It can be changed again
+  once all but one of its names are removed, and it doesn't matter which is kept.
 - Codes and slips may be typed in either case, but with no spaces. A desk's id is in lower case.

@@ -28,11 +28,15 @@ A slip is one line, such as `3fa91c07-1000-500-aef2e284`. It works only at the d
 and has its own checksum, so it can be read out over a radio.
 
 The exit code is 1 for a refusal or a rejected code, 2 for a wrong command line, and 3 for a file
-that's missing, damaged or can't be written.
+that's missing, damaged, hard-linked or can't be written.
 
 **Have one office file for a festival, and never use a copy or a backup of a state file,** since it
 would hand out the same numbers again. If a desk's file is lost, make a new desk and lease it a new
 block. The old tags still pass a plain `verify`.
+
+To give a state file a second name, use a symbolic link. A hard link would turn into a copy at the
+next save, so `lease`, `accept` and `issue` refuse a file that has one. Don't move or hard-link a
+file while a command is running on it, since that can leave a copy too.
 
 ## The library
 Add this folder to a project with `stet add DIR festival/claimtag`.
@@ -105,6 +109,7 @@ Files:
 - No code or block comes out twice across simultaneous commands, kills, power cuts and failing
   disks. Under the same faults, `new-office` and `new-desk` never replace a file or leave half of
   one. The faults are simulated, and the built command is also raced on a real disk.
+- No code or block comes out twice when a file is linked or moved between commands.
 - A slip with a character missing, or with two neighbors swapped, is refused.
 - A desk uses its blocks in the order that it accepted them.
 - The alphabet has no characters that look alike.
@@ -112,4 +117,5 @@ Files:
 
 ### Checked at run time
 Each time that a file is read, it's checked for impossible counts, and a desk's for overlapping
-blocks. An edit that leaves a file plausible, such as a lower count, isn't noticed.
+blocks. Before it's changed, it's checked for hard links. An edit that leaves a file plausible, such
+as a lower count, isn't noticed.

@@ -7,6 +7,7 @@ pub module
 must only panic explicitly
 
 import clock { random_id }
+import file_details
 import io
 import json { Json }
 import system { Disk, Fs }
@@ -27,6 +28,15 @@ Unreadable is Shown {
   }
 }
 
+// The file has more than one name, so it can't be changed until all but one are removed.
+pub data HardLinked { file: Text }
+
+HardLinked is Shown {
+  fn text(self) -> LogLine {
+    "{@file} has another name (a hard link), and could repeat codes, so remove all but one"
+  }
+}
+
 // Fails if the file exists, since starting again would lease the same numbers again.
 pub fn create_office(path: Path) fails io.Error uses Clock, Log, Random, Timer, files {
   claim never uses files except [io.save_new]
@@ -38,7 +48,8 @@ pub fn create_office(path: Path) fails io.Error uses Clock, Log, Random, Timer, 
 }
 
 pub fn lease(office_path: Path, desk: DeskId, size: BlockSize) -> Lease
-    fails Unreadable | io.Error | offices.TooFewLeft uses Clock, Log, Random, Timer, files {
+    fails Unreadable | HardLinked | io.Error | offices.TooFewLeft
+    uses Clock, Log, Random, Timer, files {
   claim if succeeds { was_updated<Office>(office_path) }
 
   // The block starts where the file's leases ended, and the saved office counts all of it.
@@ -69,8 +80,8 @@ pub fn create_desk(path: Path) -> DeskId fails io.Error uses Clock, Log, Random,
   id
 }
 
-pub fn accept(desk_path: Path, granted: Lease) fails Unreadable | desks.Refusal | io.Error
-    uses Clock, Log, Random, Timer, files {
+pub fn accept(desk_path: Path, granted: Lease)
+    fails Unreadable | HardLinked | desks.Refusal | io.Error uses Clock, Log, Random, Timer, files {
   claim if succeeds { was_updated<Desk>(desk_path) }
 
   // The saved desk has the lease's block too, and remembers just the numbers that it had issued.
@@ -89,7 +100,7 @@ pub fn accept(desk_path: Path, granted: Lease) fails Unreadable | desks.Refusal 
   _ = change(desk_path, (edit desk: Desk) => desk.accept(granted))
 }
 
-pub fn issue(desk_path: Path) -> Text fails Unreadable | desks.Refusal | io.Error
+pub fn issue(desk_path: Path) -> Text fails Unreadable | HardLinked | desks.Refusal | io.Error
     uses Clock, Log, Random, Timer, files {
   claim if succeeds { was_updated<Desk>(desk_path) }
 
@@ -134,11 +145,19 @@ fn change<State: Json + Owned, Result: Owned, E>(
     // A missing file is never taken for a new one, which would start from the beginning.
     saved = contents else fail io.error(path, :missing)
     var state = decode<State>(path, saved)
+    refuse_hard_links(path)
     outcome = action(edit state)
     encode(state)
   })
 
   outcome else panic("a successful update has called its closure")
+}
+
+// A save replaces the file under just one name. Any other would keep the old state, and hand out
+// the same numbers again.
+fn refuse_hard_links(path: Path) {
+  metadata = file_details.metadata(path, follow: true) else fail io.error(path, :missing)
+  if metadata.links > 1 { fail HardLinked { file: path.display() } }
 }
 
 fn encode<State: Json>(state: State) -> List<u8> {

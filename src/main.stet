@@ -80,6 +80,7 @@ fn main() -> u8 {
       leases.DamagedSlip(reason) => io.report(refused_code, "claimtag: {reason}")
       offices.TooFewLeft(reason) => io.report(refused_code, "claimtag: {reason}")
       claimtag.Unreadable(reason) => io.report(file_error_code, "claimtag: {reason}")
+      claimtag.HardLinked(reason) => io.report(file_error_code, "claimtag: {reason}")
       io.Error(reason) => io.report(file_error_code, "claimtag: {reason}")
     }
   }

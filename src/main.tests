@@ -343,14 +343,36 @@ test "a desk keeps the id that was printed, whatever races, crashes or loses pow
   })
 }
 
-test "a file with a hard link doesn't give out one code or block twice" with scenarios {
-  with_festival(_ => {
-    (file, command, terms) = each(("north", "issue", ""), ("office", "lease", " 0000000a 2"))
-    main_host().run_function(() => file_details.make_hard_link(system.any_path(file), "other"))
+test "a file with a hard link can be read, but isn't changed by either name" with scenarios {
+  with_festival(slip => {
+    (file, command, terms) = each(
+      ("north", "issue", ""),
+      ("north", "accept", " {output_of("lease office {id_of(slip)} 1")}"),
+      ("office", "lease", " 0000000a 2"),
+    )
 
-    first = run_command("{command} {file}{terms}")
-    second = run_command("{command} other{terms}")
-    expect first.stdout == "" or first.stdout != second.stdout
+    before = read_file(file)
+    main_host().run_function(() => file_details.make_hard_link(system.any_path(file), "other"))
+    for name in [file, "other"] {
+      problem = "has another name (a hard link), and could repeat codes, so remove all but one"
+      expect run_command("{command} {name}{terms}")
+        == CommandResult { exit_code: 3, stderr: "claimtag: \"{name}\" {problem}\n" }
+    }
+
+    expect output_of("status north") == "id: {id_of(slip)}\ncodes left: 3"
+    main_host().run_function(() => io.remove("other"))
+    expect read_file(file) == before
+    _ = output_of("{command} {file}{terms}")
+  })
+}
+
+// On a disk such as NFS, `io.save_new` names its file by a hard link, which a crash can leave.
+test "a creation that's cut short leaves no second name in the way" with scenarios {
+  with_tool(() => {
+    main_host().edit_disk(disk => { disk.supports_new_renames = false })
+    _ = simulate(() => run_command("new-office office"))
+    if read_file("office") is none { _ = output_of("new-office office") }
+    expect output_of("lease office 0000000a 2").starts_with("0000000a-0-2-")
   })
 }
 

@@ -27,6 +27,13 @@ expect 0 valid verify 222222 --desk only
 expect 0 "id: $id
 codes left: 2476098" status only
 
+# A file isn't changed while it has a hard link, and then goes on by the name that's kept.
+ln only twin
+expect 3 '' issue only
+expect 3 '' issue twin
+rm only
+expect 0 222237 issue twin
+
 # Two desks lease at once. Then four attendants at each issue at once until it runs out, and two of
 # them reach its file through a link.
 expect 0 '' new-office office
