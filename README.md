@@ -60,6 +60,9 @@ Those calls open files by their paths, so in your package.stet, end the package'
 `offices` and `desks` need no permissions. If you use them alone, save an `Office` or a `Desk` (as
 JSON) after each change, before anyone sees the slip or the code.
 
+`claimtag.read_desk` returns a copy of a desk to look at. Never issue from it, since nothing would
+be saved, and the same code would come out again.
+
 ## What's proved, and what's tested
 ### Proved
 **No code is issued twice** (proved.stet). Take one office, and any number of desks with different
@@ -85,25 +88,26 @@ An office or a desk in memory:
   desk has. Accepting a lease again succeeds and changes nothing.
 - A desk's own verification passes exactly the codes that it has issued.
 
-Files:
-- An office or a desk reads back unchanged from the bytes that are saved for it.
-- `claimtag.issue` returns only a code that was unused in the state that it read, and is recorded in
-  the state that it saved. The same goes for `claimtag.lease` and its block.
-- After `claimtag.accept` succeeds, the saved desk has the block, and has forgotten no code.
-- `create_office` and `create_desk` write only by `io.save_new`, which refuses an existing file. The
-  id that's returned is the one that was saved.
-- `issue`, `lease` and `new-desk` print only what the library returned for the file that was named.
+Files, when a call succeeds:
+- An office or a desk reads back exactly as it was saved.
+- `issue` gives a code that was unused in the desk that it read, and saves the desk with that code
+  marked as used. `lease` does the same for its block and the office.
+- `accept` saves the desk with the new block, and forgets no code.
+- A new office is saved with nothing leased. A new desk is saved empty, with the id that you're
+  given.
+- `issue`, `lease` and `new-desk` print no code, slip or id but the one that was saved.
 
 ### Where the proofs stop
-- They assume one office, one live copy of each file, and that no two desks draw the same id. Among
-  100 desks, the chance that two do is about one in a million. Such a pair would repeat codes only
-  if both were given the same slip.
-- The main rule takes events one at a time, and each claim about a file covers one call. That
-  commands take turns at a file, that a save survives a crash, and that `io.save_new` never replaces
-  a file are up to Stet's `io` and the disk, and are only tested here. A disk with no journal, such
-  as a FAT memory stick, can lose a file in a power cut.
-- The claims about files cover the calls that succeed. That those calls do succeed on a healthy
-  disk, and what a failed one leaves behind, is only tested.
+- They assume one office, and one live copy of each office and desk, in a file or in memory.
+- They assume that no two desks draw the same id. Among 100 desks, the chance that two do is about
+  one in a million. Such a pair would repeat codes only if both were given the same slip.
+- "No code is issued twice" is proved for offices and desks in memory, one step at a time, and each
+  rule about files is proved for one call. It's only tested that a call reads what the last one
+  saved in that file, that commands take turns, that a save survives a crash, and that a new file
+  never replaces an old one. A disk with no journal, such as a FAT memory stick, can lose a file in
+  a power cut.
+- It's only tested that calls succeed on a healthy disk, and that a failed one does no harm beyond
+  wasting its code or block.
 
 ### Only tested
 - No code or block comes out twice across simultaneous commands, kills, power cuts and failing
@@ -112,7 +116,7 @@ Files:
 - No code or block comes out twice when a file is linked or moved between commands.
 - A slip with a character missing, or with two neighbors swapped, is refused.
 - A desk uses its blocks in the order that it accepted them.
-- The alphabet has no characters that look alike.
+- The alphabet has at most one character from each of 11 groups that look alike, such as `5S`.
 - The rest of the command: `accept`, `status`, `verify`, its messages and its exit codes.
 
 ### Checked at run time
