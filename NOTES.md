@@ -11,6 +11,10 @@
 - **Are 32 random bits enough for a desk's id?** Two desks that drew the same id could both accept
   one slip, and would then repeat codes. Among 100 desks, the chance of such a pair is about one in
   a million. We assume that ids differ, since a longer one would be harder to read out.
+- **Should the program guard against more of its users' mistakes, and against damage?** A file whose
+  count is damaged but plausible, one that's moved during a save, and a code issued from
+  `read_desk`'s copy can each repeat codes. A mistyped lease wastes its block. We assume that these
+  don't happen. REVIEWS.md has each case, and what a guard would cost.
 
 ## Rules that must always hold
 1. No code is issued twice, by one desk or by two, whatever crashes, restarts or runs at once.

@@ -18,6 +18,7 @@
    and the two names go on repeating each other. After `ln office spare`, `lease office` and
    `lease spare` give two desks the same block. The right answer is different codes and blocks, or
    a refusal, since no code is ever issued twice. Nobody made a copy: there was one file.
+   Fixed after the review: such a file is now refused.
 
 ### For the owner to decide
 Each of these was seen. The first six repeat codes with no warning.
