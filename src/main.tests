@@ -5,7 +5,7 @@ import system
 import tasks
 import server/scenarios {
   CommandResult, check_all_or_nothing, check_concurrent, main_host, power_loss, read_file,
-  remove_file, run_command, set_disk_fault, write_file,
+  read_file_bytes, remove_file, run_command, set_disk_fault, write_file,
 }
 import /leases { Block }
 
@@ -442,5 +442,32 @@ test "each number comes out once, however a file is linked or moved" (
     // Whichever name is kept, it goes on from the last number that came out.
     for name in names[..names.size - 1] { host.run_function(() => io.remove(name.path())) }
     expect take_number(is_desk, names[names.size - 1], :directly) == next
+  })
+}
+
+fn contents_of(file: Str) -> Text { read_file(file) else panic("the test has made this file") }
+
+fn expect_damaged(arguments: Str, file: Str) {
+  before = read_file_bytes(file)
+  ran = run_command(arguments)
+  expect ran.exit_code == 3 and ran.stdout == ""
+  expect ran.stderr.starts_with("claimtag: \"{file}\" is damaged")
+  expect read_file_bytes(file) == before
+}
+
+test "an office whose count was lowered leases nothing" with scenarios {
+  with_tool(() => {
+    _ = output_of("new-office office")
+    _ = output_of("lease office 0000000a 5003")
+    write_file("office", contents_of("office").replace(`"leased":5003`, `"leased":1003`))
+    expect_damaged("lease office 0000000b 500", "office")
+  })
+}
+
+test "a desk whose count was lowered issues nothing" with scenarios {
+  with_festival(_ => {
+    for code in ["222222", "222237", "22224D"] { expect output_of("issue north") == code }
+    write_file("north", contents_of("north").replace(`"issued":3`, `"issued":1`))
+    expect_damaged("issue north", "north")
   })
 }
