@@ -178,6 +178,35 @@ pub proof fn a_saved_state_reads_back(path: Path, office: Office, desk: Desk) {
   claim identical(decode<Desk>(path, encode(desk)), desk)
 }
 
+// A damaged file is refused, unless it still reads as just what was saved.
+pub proof fn a_changed_byte_is_never_misread(
+  path: Path,
+  office: Office,
+  desk: Desk,
+  at: Size,
+  wrong: u8,
+) {
+  claim if at < encode(office).size
+      and decode<Office>(path, encode(office).with_item_at(at, wrong)) returns found {
+    identical(found, office)
+  }
+
+  claim if at < encode(desk).size
+      and decode<Desk>(path, encode(desk).with_item_at(at, wrong)) returns found {
+    identical(found, desk)
+  }
+}
+
+pub proof fn a_cut_file_is_never_misread(path: Path, office: Office, desk: Desk, size: Size) {
+  claim if decode<Office>(path, encode(office).first_items(size)) returns found {
+    identical(found, office)
+  }
+
+  claim if decode<Desk>(path, encode(desk).first_items(size)) returns found {
+    identical(found, desk)
+  }
+}
+
 // Whether a file with these contents is read as this state.
 spec fn stands_for<State: Json>(contents: [u8], state: State) -> Bool {
   is_utf8(json.unmarked(contents)) and json.means_as_saved(json.unmarked(contents), state)

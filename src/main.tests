@@ -471,3 +471,30 @@ test "a desk whose count was lowered issues nothing" with scenarios {
     expect_damaged("issue north", "north")
   })
 }
+
+test "whichever command saved a file, a flipped bit anywhere stops every command" with scenarios {
+  with_festival(slip => {
+    (file, save) = each(
+      ("fresh", "new-office fresh"),
+      ("office", "lease office 0000000a 5003"),
+      ("fresh", "new-desk fresh"),
+      ("north", "accept north {output_of("lease office {id_of(slip)} 20")}"),
+      ("north", "issue north"),
+    )
+
+    readers: List<Text> = if save.contains("office") {
+      ["lease {file} 0000000a 1"]
+    } else {
+      ["issue {file}", "accept {file} {slip}", "status {file}", "verify 222222 --desk {file}"]
+    }
+
+    _ = output_of(save)
+    saved = contents_of(file)
+    for at in 0..saved.size {
+      var damaged = copy saved.bytes
+      damaged[at] ^= 1  // The lowest bit turns a digit into another digit.
+      write_file(file, damaged)
+      for reader in readers { expect_damaged(reader, file) }
+    }
+  })
+}
