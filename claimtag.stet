@@ -178,6 +178,15 @@ pub proof fn a_saved_state_reads_back(path: Path, office: Office, desk: Desk) {
   claim identical(decode<Desk>(path, encode(desk)), desk)
 }
 
+// Earlier versions saved a state as one line of JSON, with no checksum.
+pub proof fn an_old_file_reads_back(path: Path, office: Office, desk: Desk) {
+  claim identical(decode<Office>(path, concat([json.encode(office), "\n"])), office)
+  claim identical(decode<Desk>(path, concat([json.encode(desk), "\n"])), desk)
+
+  prove stands_for(concat([json.encode(office), "\n"]), office)
+  prove stands_for(concat([json.encode(desk), "\n"]), desk)
+}
+
 // A damaged file is refused, unless it still reads as just what was saved.
 pub proof fn a_changed_byte_is_never_misread(
   path: Path,

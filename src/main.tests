@@ -1,6 +1,7 @@
 // These tests run the real main on a simulated machine.
 import file_details
 import io
+import json
 import system
 import tasks
 import server/scenarios {
@@ -496,5 +497,47 @@ test "whichever command saved a file, a flipped bit anywhere stops every command
       write_file(file, damaged)
       for reader in readers { expect_damaged(reader, file) }
     }
+  })
+}
+
+// These are files as they were saved before they had a checksum.
+const old_office = `{"leased":5003}` + "\n"
+
+const old_desk = `{"id":"49d66b04","holdings":[{"block":{"first":0,"size":3},"issued":3},`
+  + `{"block":{"first":5003,"size":2},"issued":1}]}`
+  + "\n"
+
+test "an office's file from before checksums goes on from where it was" with scenarios {
+  with_tool(() => {
+    write_file("office", old_office)
+    expect output_of("lease office 49d66b04 500") == "49d66b04-5003-500-63cbbef2"
+    expect output_of("lease office 54ad3f5e 20") == "54ad3f5e-5503-20-c95dc956"
+  })
+}
+
+test "a desk's file from before checksums goes on from where it was" with scenarios {
+  with_tool(() => {
+    write_file("north", each(old_desk, json.pretty(old_desk.trim()) + "\n"))
+    expect output_of("status north") == "id: 49d66b04\ncodes left: 1"
+    expect output_of("issue north") == "22JW97"
+    expect run_command("accept north 49d66b04-0-3-5c631488") == CommandResult {}
+    expect run_command("issue north") == run_out()
+    expect output_of("verify 222237 --desk north") == "valid"
+
+    write_file("north", old_desk[..old_desk.size - 24])
+    expect_damaged("issue north", "north")
+  })
+}
+
+test "a file from before checksums is left as it is until its state changes" with scenarios {
+  with_tool(() => {
+    write_file("north", old_desk)
+    write_file("office", old_office)
+    _ = output_of("status north")
+    _ = output_of("verify 222237 --desk north")
+    _ = output_of("accept north 49d66b04-0-3-5c631488")
+    expect run_command("accept north 54ad3f5e-5503-20-c95dc956").exit_code == 1
+    expect run_command("lease office 49d66b04 2476099").exit_code == 1
+    expect read_file("north") == old_desk and read_file("office") == old_office
   })
 }
