@@ -25,6 +25,9 @@
 5. A code with one wrong character is rejected.
 6. A code with two different neighboring characters swapped is rejected, even if one of them is the
    check character.
+7. A file that the program saves, with any one byte changed or cut short at any point, is either
+   refused or gives just the answers that it would have given undamaged.
+8. A sound file is never refused as damaged, whether this version saved it or an earlier one did.
 
 ## Other rules
 - A code or a block counts as used once it's saved. If it's then lost, in a crash or with its output,
@@ -34,6 +37,8 @@
   desk is refused.
 - A desk's id is 32 random bits, so a desk that's set up again can't use its old slips. The office
   keeps no list of desks, so a lease to a mistyped id wastes its block.
+- A file with a checksum is refused after any change, even one to its spaces or line endings.
+- A repeated slip or a refused command doesn't change the state, so it gives an old file no checksum.
 - `new-office` and `new-desk` never replace a file, and no other command creates one.
 - A file that has a hard link can still be read by `status` and `verify`. It can be changed again
   once all but one of its names are removed, and it doesn't matter which is kept.

@@ -38,6 +38,14 @@ To give a state file a second name, use a symbolic link. A hard link would turn 
 next save, so `lease`, `accept` and `issue` refuse a file that has one. Don't move or hard-link a
 file while a command is running on it, since that can leave a copy too.
 
+### A damaged file
+Each file is saved with a checksum. If it's damaged, or edited by hand in any way, every command
+that reads it refuses it with exit code 3, and leaves it as it is. That doesn't stop a forger.
+
+A file from an earlier version has no checksum, so it's taken at its word, and **damage to it can
+still repeat codes.** It gets a checksum the next time that its state changes, and after that an
+earlier version can't open it.
+
 ## The library
 Add this folder to a project with `stet add DIR festival/claimtag`.
 
@@ -88,8 +96,13 @@ An office or a desk in memory:
   desk has. Accepting a lease again succeeds and changes nothing.
 - A desk's own verification passes exactly the codes that it has issued.
 
+What a file holds:
+- An office or a desk reads back exactly as it was saved, with a checksum or, as earlier versions
+  saved it, without one.
+- A file that was saved with a checksum, and has any one byte changed or is cut short anywhere, is
+  refused or reads back exactly as it was saved.
+
 Files, when a call succeeds:
-- An office or a desk reads back exactly as it was saved.
 - `issue` gives a code that was unused in the desk that it read, and saves the desk with that code
   marked as used. `lease` does the same for its block and the office.
 - `accept` saves the desk with the new block, and forgets no code.
@@ -113,6 +126,8 @@ Files, when a call succeeds:
 - No code or block comes out twice across simultaneous commands, kills, power cuts and failing
   disks. Under the same faults, `new-office` and `new-desk` never replace a file or leave half of
   one. The faults are simulated, and the built command is also raced on a real disk.
+- Other damage is refused too, such as a byte that's added or lost, or an edit by hand. Wider
+  damage has about one chance in four billion of matching the checksum.
 - No code or block comes out twice when a file is linked or moved between commands.
 - A slip with a character missing, or with two neighbors swapped, is refused.
 - A desk uses its blocks in the order that it accepted them.
@@ -120,6 +135,5 @@ Files, when a call succeeds:
 - The rest of the command: `accept`, `status`, `verify`, its messages and its exit codes.
 
 ### Checked at run time
-Each time that a file is read, it's checked for impossible counts, and a desk's for overlapping
-blocks. Before it's changed, it's checked for hard links. An edit that leaves a file plausible, such
-as a lower count, isn't noticed.
+Each time that a file is read, it's checked against its checksum and for impossible counts, and a
+desk's for overlapping blocks. Before it's changed, it's checked for hard links.

@@ -15,6 +15,7 @@ import ./codes { is_code, serial_of }
 import ./desks { Desk }
 import ./leases { BlockSize, DeskId, Lease }
 import ./offices { Office }
+import ./seals { seal, unseal }
 
 // A file is only ever written by `change`, or by a call that can't replace one.
 claim never uses files except [files.read, change, io.save_new]
@@ -128,7 +129,7 @@ pub fn read_desk(path: Path) -> Desk fails Unreadable | io.Error uses files.read
 }
 
 // Applies `action` to the saved state, and returns its result once the new state is on disk.
-fn change<State: Json + Owned, Result: Owned, E>(
+fn change<State: Json + Owned + Copy + Equal, Result: Owned, E>(
   path: Path,
   action: pure fn(edit State) -> Result fails E,
 ) -> Result {
@@ -144,10 +145,14 @@ fn change<State: Json + Owned, Result: Owned, E>(
   io.update(path, contents => {
     // A missing file is never taken for a new one, which would start from the beginning.
     saved = contents else fail io.error(path, :missing)
-    var state = decode<State>(path, saved)
+    was = decode<State>(path, saved)
     refuse_hard_links(path)
+    var state = copy was
     outcome = action(edit state)
-    encode(state)
+    updated = encode(state)
+
+    // A file with no seal is left as it is until its state changes.
+    if state == was { copy saved } else { updated }
   })
 
   outcome else panic("a successful update has called its closure")
@@ -163,13 +168,19 @@ fn refuse_hard_links(path: Path) {
 fn encode<State: Json>(state: State) -> List<u8> {
   claim stands_for(result, state)
 
-  concat([json.encode(state), "\n"])
+  seal(json.encode(state))
 }
 
 fn decode<State: Json + Owned>(path: Path, saved: [u8]) -> State {
   claim if succeeds { stands_for(saved, result) }
 
-  json.decode_saved<State>(saved) catch reason { fail Unreadable { file: path.display(), reason } }
+  file = path.display()
+  state = unseal(saved) else fail Unreadable {
+    file,
+    reason: json.Error { path: "", reason: "it doesn't match its checksum" },
+  }
+
+  json.decode_saved<State>(state) catch reason { fail Unreadable { file, reason } }
 }
 
 // A restart changes nothing, so the rule in proved.stet holds across restarts too.
@@ -183,6 +194,8 @@ pub proof fn an_old_file_reads_back(path: Path, office: Office, desk: Desk) {
   claim identical(decode<Office>(path, concat([json.encode(office), "\n"])), office)
   claim identical(decode<Desk>(path, concat([json.encode(desk), "\n"])), desk)
 
+  seals.one_line_has_no_seal(concat([json.encode(office), "\n"]))
+  seals.one_line_has_no_seal(concat([json.encode(desk), "\n"]))
   prove stands_for(concat([json.encode(office), "\n"]), office)
   prove stands_for(concat([json.encode(desk), "\n"]), desk)
 }
@@ -204,6 +217,14 @@ pub proof fn a_changed_byte_is_never_misread(
       and decode<Desk>(path, encode(desk).with_item_at(at, wrong)) returns found {
     identical(found, desk)
   }
+
+  if at < encode(office).size and wrong != encode(office)[at] {
+    seals.a_changed_byte_breaks_the_seal(json.encode(office), at, wrong)
+  }
+
+  if at < encode(desk).size and wrong != encode(desk)[at] {
+    seals.a_changed_byte_breaks_the_seal(json.encode(desk), at, wrong)
+  }
 }
 
 pub proof fn a_cut_file_is_never_misread(path: Path, office: Office, desk: Desk, size: Size) {
@@ -214,11 +235,31 @@ pub proof fn a_cut_file_is_never_misread(path: Path, office: Office, desk: Desk,
   claim if decode<Desk>(path, encode(desk).first_items(size)) returns found {
     identical(found, desk)
   }
+
+  if size < seals.opening.size {
+    too_little_is_left(size)
+    prove encode(office).first_items(size) == seals.opening.bytes[..size]
+    prove encode(desk).first_items(size) == seals.opening.bytes[..size]
+  } else {
+    if size < encode(office).size { seals.a_cut_breaks_the_seal(json.encode(office), size) }
+    if size < encode(desk).size { seals.a_cut_breaks_the_seal(json.encode(desk), size) }
+  }
+}
+
+// A file that's cut inside its opening seems to have no seal, but it isn't JSON either.
+proof fn too_little_is_left(size: Size) {
+  require size < seals.opening.size
+
+  spec left = seals.opening.bytes[..size]
+  claim json.decode_saved<Office>(left) fails json.Error { .. } by { cases size }
+  claim json.decode_saved<Desk>(left) fails json.Error { .. } by { cases size }
 }
 
 // Whether a file with these contents is read as this state.
 spec fn stands_for<State: Json>(contents: [u8], state: State) -> Bool {
-  is_utf8(json.unmarked(contents)) and json.means_as_saved(json.unmarked(contents), state)
+  unseal(contents) is some(text)
+    and is_utf8(json.unmarked(text))
+    and json.means_as_saved(json.unmarked(text), state)
 }
 
 // Whether this file was created, with the state that was last encoded.
@@ -234,8 +275,8 @@ spec fn was_updated<State: Json + Owned>(path: Path) -> Bool {
     and io.update(path) returned _
     and last decode<State>(_, saved) returned _
     and (any Fs.read returned :ok(found) { found == saved })
-    and last encode<State> returned contents
-    and (was_written(contents) or was_kept(contents))
+    and last encode<State>(state) returned contents
+    and (was_written(contents) or was_kept(state))
 }
 
 spec fn was_written(contents: [u8]) -> Bool {
@@ -244,5 +285,7 @@ spec fn was_written(contents: [u8]) -> Bool {
     and last Disk.publish returned :done
 }
 
-// An update that changes no byte, as for a repeated slip, doesn't replace the file.
-spec fn was_kept(contents: [u8]) -> Bool { last Fs.read returned :ok(found) and found == contents }
+// An update that leaves the state as it was, as for a repeated slip, doesn't replace the file.
+spec fn was_kept<State: Json>(state: State) -> Bool {
+  last Fs.read returned :ok(found) and stands_for(found, state)
+}

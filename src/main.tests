@@ -1,4 +1,5 @@
 // These tests run the real main on a simulated machine.
+import crc
 import file_details
 import io
 import json
@@ -21,6 +22,11 @@ fn output_of(arguments: Str) -> Text {
   ran = run_command(arguments)
   expect ran.exit_code == 0 and ran.stderr == ""
   ran.stdout.trim_suffix("\n")
+}
+
+// The file that holds a state with this JSON.
+fn sealed(state: Str) -> Text {
+  "\{\n  \"crc32\": \"{crc.crc32(0, state).hex(8)}\",\n  \"state\": {state}\n}\n"
 }
 
 test "verify accepts a code, and says what's wrong with a bad copy" with scenarios {
@@ -55,7 +61,7 @@ test "a bad desk id or size leases nothing" with scenarios {
       expect run_command("lease office {terms}").exit_code == 2
     }
 
-    expect read_file("office") == "\{\"leased\":0}\n"
+    expect read_file("office") == sealed(`{"leased":0}`)
   })
 }
 
@@ -273,7 +279,7 @@ test "of three commands that create one file at once, exactly one succeeds" with
       } else if commands[at] == "new-desk" {
         expect output_of("status state") == "id: {ran.stdout}codes left: 0"
       } else {
-        expect read_file("state") == "\{\"leased\":0}\n"
+        expect read_file("state") == sealed(`{"leased":0}`)
       }
     }
   })
@@ -306,7 +312,8 @@ test "a file in use is never created again, whatever races, crashes or loses pow
     power_loss()
     expect runs[0].exit_code != 0 and runs[0].stdout == ""
     expect run_command(commands[0]) == already_exists(file)
-    expect read_file(file) == before.replace(count_before, count_after)
+    state = json.parse(before).at("state").json()
+    expect read_file(file) == sealed(state.replace(count_before, count_after))
       or (runs[1].exit_code != 0 and read_file(file) == before)
   })
 }
@@ -539,5 +546,39 @@ test "a file from before checksums is left as it is until its state changes" wit
     expect run_command("accept north 54ad3f5e-5503-20-c95dc956").exit_code == 1
     expect run_command("lease office 49d66b04 2476099").exit_code == 1
     expect read_file("north") == old_desk and read_file("office") == old_office
+  })
+}
+
+test "a file from before checksums is protected once its state changes" with scenarios {
+  with_tool(() => {
+    (contents, command) = each(
+      (old_office, "lease state 49d66b04 500"),
+      (old_desk, "issue state"),
+      (
+        old_desk,
+        "accept state {Lease { desk: "49d66b04", block: Block { first: 9, size: 1 } }.slip()}",
+      ),
+    )
+
+    write_file("state", contents)
+    _ = output_of(command)
+    write_file("state", contents_of("state").replace(":5", ":1"))
+    expect_damaged(command, "state")
+  })
+}
+
+test "an edit by hand is refused, even if it takes the checksum out" with scenarios {
+  with_festival(_ => {
+    saved = contents_of("office")
+    checksum_line = "{saved.lines()[1]}\n"
+    edited = each(
+      saved.replace(checksum_line, ""),
+      saved.replace("\n", ""),
+      saved.replace("\n", "\r\n"),
+      "\u{feff}{saved}",
+    )
+
+    write_file("office", edited.replace(`"leased":5`, `"leased":1`))
+    expect_damaged("lease office 0000000a 1", "office")
   })
 }

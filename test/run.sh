@@ -34,6 +34,13 @@ expect 3 '' issue twin
 rm only
 expect 0 222237 issue twin
 
+# A file whose count is lowered is refused, and left as it is.
+sed 's/"issued":2/"issued":1/' twin > damaged
+cp damaged before
+expect 3 '' issue damaged
+grep -q '"damaged" is damaged' err
+cmp damaged before
+
 # Two desks lease at once. Then four attendants at each issue at once until it runs out, and two of
 # them reach its file through a link.
 expect 0 '' new-office office
