@@ -46,6 +46,20 @@ A file from an earlier version has no checksum, so it's taken at its word, and *
 still repeat codes.** It gets a checksum the next time that its state changes, and after that an
 earlier version can't open it.
 
+Don't mend a damaged file, restore it from a backup or believe its counts. Replace it:
+- **A desk's file.** Make a new desk, and lease it a new block. The old desk's unused numbers are
+  wasted. Its tags still pass a plain `verify`, but not `verify --desk`.
+- **The office's file.** The desks go on working, but a new office starts at 0, so it has to skip
+  all that the old one leased. A slip reads `DESK-FIRST-SIZE-CHECKSUM`. Add FIRST and SIZE on the
+  last slip that the office wrote, even if no desk has accepted it. If you aren't sure which was
+  last, choose a number that's certainly higher. Then waste that many before anyone else leases:
+
+```sh
+./claimtag new-office rebuilt.json
+./claimtag lease rebuilt.json 00000000 1500   # after 3fa91c07-1000-500-…; throw this slip away
+mv rebuilt.json office.json
+```
+
 ## The library
 Add this folder to a project with `stet add DIR festival/claimtag`.
 

@@ -582,3 +582,20 @@ test "an edit by hand is refused, even if it takes the checksum out" with scenar
     expect_damaged("lease office 0000000a 1", "office")
   })
 }
+
+test "README's steps replace a damaged office and desk, and repeat no number" with scenarios {
+  with_festival(slip => {
+    expect output_of("issue north") == "222222"
+    for file in ["office", "north"] { write_file(file, contents_of(file)[1..]) }
+
+    _ = output_of("new-office rebuilt")
+    _ = output_of("lease rebuilt 00000000 5")
+    main_host().run_function(() => io.rename("rebuilt", "office"))
+
+    _ = set_up_desk("north-2", 1)
+    expect run_command("accept north-2 {slip}") == refused("that slip is for another desk")
+    expect codes.verify(output_of("issue north-2")) == 5
+    expect codes.verify(output_of("issue south")) == 3
+    expect output_of("verify 222222") == "valid"
+  })
+}
