@@ -9,24 +9,57 @@ sed -e '/^package festival/s/$/ trusted/' -e 's/may run nothing/may edit north.j
   package.stet > edited
 mv edited package.stet
 
-# Checks a program whose main has this line, and leaves what the compiler said in the log.
-compiles() {
+# No function of the module that keeps the files gives out a Desk or an Office, since that copy
+# would hand out its numbers again. The module is listed first, up to a blank line.
+stet doc festival/claimtag --quiet | sed -n '1,/^$/p' | grep 'pub fn' > functions
+grep -q read_desk functions
+if grep -w -e Desk -e Office functions; then exit 1; fi
+
+# Writes a program that reads north.json, and then has these lines.
+write_program() {
   cat > src/main.stet <<END
+import json
 import festival/claimtag
+import festival/claimtag/desks { Desk }
+import festival/claimtag/offices { Office }
 
 fn main() {
+  var north = claimtag.read_desk("north.json")
+  var office = Office.new()
   $1
 }
 END
-  stet check > log 2>&1
 }
 
 # The reason has to match too, so that a slip in the program doesn't count as a refusal.
 expect_refused() {
-  if compiles "$1" || ! grep -q "$2" log; then
-    echo "$1: expected an error with '$2', but got: $(cat log)"
+  write_program "$1"
+  if stet check > log 2>&1 || ! grep -q "error: $2" log; then
+    echo "$1: expected the error $2, but got: $(cat log)"
     exit 1
   fi
 }
 
-expect_refused 'Console.print(claimtag.read_desk("north.json").issue())' 'no method `issue`'
+expect_refused 'Console.print(claimtag.read_desk("north.json").issue())' unknown-member
+expect_refused 'north.accept(office.lease(north.id, 1))' unknown-member
+expect_refused 'var _desk: Desk = north' type-mismatch
+expect_refused 'var _desk: Desk = north.desk' private-field
+expect_refused 'var _desk = json.decode<Desk>(json.encode(north))' unmet-trait
+
+# It can still look, and can still issue from a desk that it keeps itself.
+id=$("$PROGRAM" new-desk north.json)
+"$PROGRAM" new-office office.json
+"$PROGRAM" accept north.json "$("$PROGRAM" lease office.json "$id" 3)"
+"$PROGRAM" issue north.json > log
+
+write_program 'Console.print("{north.id} {north.codes_left()} {north.verify("222222")}")
+  Console.print("{north.has_issued(0)} {north.has_issued(1)} {north.holds(2)} {north.holds(3)}")
+  var own = Desk.new("0000000a")
+  own.accept(office.lease(own.id, 2))
+  Console.print("{own.issue()} {json.encode(own)} {json.encode(office)}")'
+stet run > output 2> log || { cat log; exit 1; }
+diff - output <<END
+$id 2 0
+true false true false
+222222 {"id":"0000000a","holdings":[{"block":{"first":0,"size":2},"issued":1}]} {"leased":2}
+END
