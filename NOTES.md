@@ -28,6 +28,7 @@
 7. A file that the program saves, with any one byte changed or cut short at any point, is either
    refused or gives just the answers that it would have given undamaged.
 8. A sound file is never refused as damaged, whether this version saved it or an earlier one did.
+9. Nothing that `read_desk` returns can issue a code.
 
 ## Other rules
 - A code or a block counts as used once it's saved. If it's then lost, in a crash or with its output,

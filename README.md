@@ -82,8 +82,10 @@ Those calls open files by their paths, so in your package.stet, end the package'
 `offices` and `desks` need no permissions. If you use them alone, save an `Office` or a `Desk` (as
 JSON) after each change, before anyone sees the slip or the code.
 
-`claimtag.read_desk` returns a copy of a desk to look at. Never issue from it, since nothing would
-be saved, and the same code would come out again.
+`claimtag.read_desk` returns a `DeskView`, which shows the desk as it was when it was read. It has
+`id`, `codes_left()`, `verify(code)`, `has_issued(serial)` and `holds(serial)`. A program that
+issues from it, or accepts a lease into it, doesn't compile. A call that reads a damaged file fails
+with `claimtag.Unreadable`.
 
 ## What's proved, and what's tested
 ### Proved
@@ -120,6 +122,7 @@ Files, when a call succeeds:
 - `issue` gives a code that was unused in the desk that it read, and saves the desk with that code
   marked as used. `lease` does the same for its block and the office.
 - `accept` saves the desk with the new block, and forgets no code.
+- `read_desk` returns a view of the desk that the file held.
 - A new office is saved with nothing leased. A new desk is saved empty, with the id that you're
   given.
 - `issue`, `lease` and `new-desk` print no code, slip or id but the one that was saved.
@@ -146,6 +149,7 @@ Files, when a call succeeds:
 - A slip with a character missing, or with two neighbors swapped, is refused.
 - A desk uses its blocks in the order that it accepted them.
 - The alphabet has at most one character from each of 11 groups that look alike, such as `5S`.
+- A `DeskView` gives its desk's answers, and another project can't get a `Desk` out of it.
 - The rest of the command: `accept`, `status`, `verify`, its messages and its exit codes.
 
 ### Checked at run time

@@ -11,7 +11,7 @@ import file_details
 import io
 import json { Json }
 import system { Disk, Fs }
-import ./codes { is_code, serial_of }
+import ./codes { Mistake, Serial, is_code, serial_of }
 import ./desks { Desk }
 import ./leases { BlockSize, DeskId, Lease }
 import ./offices { Office }
@@ -123,10 +123,32 @@ pub fn issue(desk_path: Path) -> Text fails Unreadable | HardLinked | desks.Refu
   change(desk_path, (edit desk: Desk) => desk.issue())
 }
 
-// Returns a copy of the desk to look at. To issue a code, call `issue`, which saves the change.
-pub fn read_desk(path: Path) -> Desk fails Unreadable | io.Error uses files.read {
-  decode<Desk>(path, io.read(path))
+// A desk as it was when its file was read, for looking only. It mustn't give out its Desk, even as
+// JSON, since a code that came from that copy wouldn't be saved, and would come out again.
+pub type DeskView { pub readonly id: DeskId, desk: Desk }
+
+pub fn read_desk(path: Path) -> DeskView fails Unreadable | io.Error uses files.read {
+  claim if succeeds {
+    last io.read(path) returned saved
+      and stands_for(saved, result.desk)
+      and result.id == result.desk.id
+  }
+
+  desk = decode<Desk>(path, io.read(path))
+  DeskView { id: desk.id, desk }
 }
+
+pub fn DeskView.codes_left(self) -> Int { @desk.codes_left() }
+
+// Like `codes.verify`, but also rejects a code that this desk hasn't issued.
+pub fn DeskView.verify(self, code: Str) -> Serial fails Mistake | desks.Refusal {
+  @desk.verify(code)
+}
+
+pub fn DeskView.has_issued(self, serial: Int) -> Bool { @desk.has_issued(serial) }
+
+// Whether a number is in one of this desk's blocks.
+pub fn DeskView.holds(self, serial: Int) -> Bool { @desk.holds(serial) }
 
 // Applies `action` to the saved state, and returns its result once the new state is on disk.
 fn change<State: Json + Owned + Copy + Equal, Result: Owned, E>(
