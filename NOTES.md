@@ -1,20 +1,7 @@
 # Notes
 
 ## Open questions
-- **Does verifying a code also mean that it was issued?** The spec only asks it to catch copying
-  mistakes, and an offline desk can't know what the others have issued. So plain verification looks
-  at the code alone, and a desk can also be asked whether it issued that code itself.
-- **Is a lower-case letter a wrong character?** We take it as the same character, since it has only
-  one meaning.
-- **What if a state file is copied, or restored from a backup?** An offline desk can't tell, and
-  would repeat codes. We assume one office file for a festival, and one live copy of each file.
-- **Are 32 random bits enough for a desk's id?** Two desks that drew the same id could both accept
-  one slip, and would then repeat codes. Among 100 desks, the chance of such a pair is about one in
-  a million. We assume that ids differ, since a longer one would be harder to read out.
-- **Should the program guard against more of its users' mistakes, and against damage?** A file whose
-  count is damaged but plausible, one that's moved during a save, and a code issued from
-  `read_desk`'s copy can each repeat codes. A mistyped lease wastes its block. We assume that these
-  don't happen. REVIEWS.md has each case, and what a guard would cost.
+None.
 
 ## Rules that must always hold
 1. No code is issued twice, by one desk or by two, whatever crashes, restarts or runs at once.
@@ -36,10 +23,8 @@
 - A desk uses its blocks in the order that it accepted them.
 - Accepting a slip again succeeds and changes nothing. A block that overlaps a different one at that
   desk is refused.
-- A desk's id is 32 random bits, so a desk that's set up again can't use its old slips. The office
-  keeps no list of desks, so a lease to a mistyped id wastes its block.
-- A file with a checksum is refused after any change, even one to its spaces or line endings.
-- A repeated slip or a refused command doesn't change the state, so it gives an old file no checksum.
+- A desk's id is 32 random bits, so a desk that's set up again can't use its old slips.
+- A repeated slip or a refused command changes no state, so it gives an old file no checksum.
 - `new-office` and `new-desk` never replace a file, and no other command creates one.
 - A file that has a hard link can still be read by `status` and `verify`. It can be changed again
   once all but one of its names are removed, and it doesn't matter which is kept.

@@ -5,7 +5,9 @@ leases blocks of serial numbers to desks, which then issue and verify codes with
 
 A code looks like `224MHA`: five characters for its serial number, and a check character. They come
 from `23456789ACDEHJMPWXY`, which leaves out characters that look alike in handwriting. An office
-has 2,476,099 codes to lease. They come in order, so they catch mistakes, but not forgeries.
+has 2,476,099 codes to lease. They come in order, so they catch mistakes, but not forgeries. A plain
+`verify` looks at the code alone, so it passes one that nobody issued. A letter's two cases are one
+character.
 
 ## The command
 `stet build -o claimtag` builds it.
@@ -25,10 +27,13 @@ slip=$(./claimtag lease office.json $id 500)   # at the office; send the desk th
 ```
 
 A slip is one line, such as `3fa91c07-1000-500-aef2e284`. It works only at the desk that it names,
-and has its own checksum, so it can be read out over a radio.
+and has its own checksum, so it can be read out over a radio. A lease can't be undone, and the
+office keeps no list of desks, so a lease with a mistyped id or size wastes its block.
 
 The exit code is 1 for a refusal or a rejected code, 2 for a wrong command line, and 3 for a file
-that's missing, damaged, hard-linked or can't be written.
+that's missing, damaged, hard-linked or can't be written. When standard output can't be written,
+the exit code is 101, and the code or block is wasted. It's wasted too if the output is a pipe that
+nobody reads any more, where the command is ended by SIGPIPE.
 
 **Have one office file for a festival, and never use a copy or a backup of a state file,** since it
 would hand out the same numbers again. If a desk's file is lost, make a new desk and lease it a new
@@ -39,8 +44,9 @@ next save, so `lease`, `accept` and `issue` refuse a file that has one. Don't mo
 file while a command is running on it, since that can leave a copy too.
 
 ### A damaged file
-Each file is saved with a checksum. If it's damaged, or edited by hand in any way, every command
-that reads it refuses it with exit code 3, and leaves it as it is. That doesn't stop a forger.
+Each file is saved with a checksum. If it's damaged, or edited by hand, every command that reads it
+refuses it with exit code 3, and leaves it as it is. Even a change to its spaces or line endings
+counts, so don't let an editor or a formatter save it. The checksum doesn't stop a forger.
 
 A file from an earlier version has no checksum, so it's taken at its word, and **damage to it can
 still repeat codes.** It gets a checksum the next time that its state changes, and after that an
@@ -143,8 +149,8 @@ Files, when a call succeeds:
 - No code or block comes out twice across simultaneous commands, kills, power cuts and failing
   disks. Under the same faults, `new-office` and `new-desk` never replace a file or leave half of
   one. The faults are simulated, and the built command is also raced on a real disk.
-- Other damage is refused too, such as a byte that's added or lost, or an edit by hand. Wider
-  damage has about one chance in four billion of matching the checksum.
+- Other damage is refused too, such as a byte that's added or lost, or an edit by hand. It has about
+  one chance in four billion of matching the checksum.
 - No code or block comes out twice when a file is linked or moved between commands.
 - A slip with a character missing, or with two neighbors swapped, is refused.
 - A desk uses its blocks in the order that it accepted them.

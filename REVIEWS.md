@@ -21,7 +21,8 @@
    Fixed after the review: such a file is now refused.
 
 ### For the owner to decide
-Each of these was seen. The first six repeat codes with no warning.
+Each of these was seen. The first six repeated codes with no warning. After the review, 3 and 5 were
+fixed, and the owner settled the others as limits, which README.md gives.
 1. **A copy or a backup.** After `cp north backup`, both files issue the same next code. An offline
    desk can't tell. Is README's warning enough?
 2. **A second office,** such as one from a rehearsal, or one that replaces a lost file. It starts at

@@ -41,6 +41,12 @@ expect 3 '' issue damaged
 grep -q '"damaged" is damaged' err
 cmp damaged before
 
+# An output that can't be written wastes the code, 22224D.
+code=0
+"$PROGRAM" issue twin >&- 2> err || code=$?
+test "$code" -eq 101
+expect 0 22225P issue twin
+
 # Two desks lease at once. Then four attendants at each issue at once until it runs out, and two of
 # them reach its file through a link.
 expect 0 '' new-office office
