@@ -273,8 +273,8 @@ proof fn too_little_is_left(size: Size) {
   require size < seals.opening.size
 
   spec left = seals.opening.bytes[..size]
-  claim json.decode_saved<Office>(left) fails json.Error { .. } by { cases size }
-  claim json.decode_saved<Desk>(left) fails json.Error { .. } by { cases size }
+  claim json.decode_saved<Office>(left) fails json.Error { .. }
+  claim json.decode_saved<Desk>(left) fails json.Error { .. }
 }
 
 // Whether a file with these contents is read as this state.
