@@ -15,7 +15,13 @@ None.
 7. A file that the program saves, with any one byte changed or cut short at any point, is either
    refused or gives just the answers that it would have given undamaged.
 8. A sound file is never refused as damaged, whether this version saved it or an earlier one did.
-9. Nothing that `read_desk` returns can issue a code.
+9. Nothing that `read_desk` returns can issue a code, or change a code's state.
+10. No code is collected twice unless it was reopened in between, and a void code isn't collected
+    until it's reopened, whatever crashes, restarts or runs at once.
+11. `held` lists exactly the held codes, each once, and the three counts add up to the number of
+    codes that the desk has issued.
+12. Collecting, voiding or reopening changes that one code's state and nothing else: no other code's
+    state, nor the codes left, nor which code comes next.
 
 ## Other rules
 - A code or a block counts as used once it's saved. If it's then lost, in a crash or with its output,
@@ -26,6 +32,10 @@ None.
 - A desk's id is 32 random bits, so a desk that's set up again can't use its old slips.
 - A repeated slip or a refused command changes no state, so it gives an old file no checksum.
 - `new-office` and `new-desk` never replace a file, and no other command creates one.
-- A file that has a hard link can still be read by `status` and `verify`. It can be changed again
-  once all but one of its names are removed, and it doesn't matter which is kept.
+- A file that has a hard link can still be read by `status`, `held` and `verify`. It can be changed
+  again once all but one of its names are removed, and it doesn't matter which is kept.
+- `collect`, `void` and `reopen` look at the file before the code, so a bad file gives exit code 3
+  even with a miscopied code.
+- The message for a code in the wrong state names that state, and neither of the other two.
+- A desk keeps only each code's present state, so a reopened code is like one that was always held.
 - Codes and slips may be typed in either case, but with no spaces. A desk's id is in lower case.
