@@ -1,4 +1,5 @@
-// A desk holds the blocks that were leased to it, and issues each of their numbers once.
+// A desk holds the blocks that were leased to it, and issues each of their numbers once. It also
+// records which of its codes have been collected or voided.
 
 pub module
 
@@ -11,13 +12,27 @@ import ./leases { Block, DeskId, Lease }
 // The first `issued` numbers of the block have been used.
 data Holding { block: Block, issued: Size } where issued <= block.size
 
+// What has become of a code that a desk issued.
+pub type CodeState = held | collected | void
+
 // Used-up blocks are kept, so that their slips can't be used again. Use only one copy of a Desk,
 // since each would issue the same codes.
-pub type Desk { pub readonly id: DeskId, holdings: List<Holding> }
+pub type Desk {
+  pub readonly id: DeskId,
+  holdings: List<Holding>,
+  // An issued number that's in neither set is held. Earlier versions saved no sets.
+  collected: Set<Serial> = Set(),
+  voided: Set<Serial> = Set(),
+}
   // allow(slow-guard): a desk has a few blocks, each of which someone had to lease and accept.
   claim every j in 0..@holdings.size {
     every i in 0..j { not @holdings[i].block.overlaps(@holdings[j].block) }
   }
+
+  // Only a number that was issued has a state, and it has just one.
+  // allow(slow-guard): each record is looked up in the desk's few blocks.
+  claim (every serial in @collected { is_issued(@holdings, serial) and not @voided.has(serial) })
+    and (every serial in @voided { is_issued(@holdings, serial) })
 
   // A desk keeps its id, and never forgets a block that it has accepted.
   claim every method { @id == old @id }
@@ -34,13 +49,29 @@ pub type Desk { pub readonly id: DeskId, holdings: List<Holding> }
     }
   }
 
-pub Desk is Json { is_saved = true }
+pub Desk is Json {
+  is_saved = true
+  omits_defaults = true
+}
 
 pub table Refusal | message: LogLine {
   other_desk      | "that slip is for another desk"
   overlap         | "that block overlaps one that this desk has, so it came from another office"
   not_issued      | "rejected: this desk hasn't issued that code"
   run_out         | "this desk has no codes left, and needs another lease"
+}
+
+// The code's state doesn't allow the change.
+pub data WrongState { state: CodeState }
+
+WrongState is Shown {
+  fn text(self) -> LogLine {
+    match @state {
+      :held => "that code is already held"
+      :collected => "that code is already collected"
+      :void => "that code is already void"
+    }
+  }
 }
 
 // The id has to be one that no desk has had before, or that desk's slips would work here too.
@@ -74,6 +105,7 @@ pub fn Desk.accept(edit self, lease: Lease) fails Refusal {
   }
 
   claim every serial: Int { @has_issued(serial) == (old self).has_issued(serial) }
+  claim every serial: Int { @state_of(serial) == (old self).state_of(serial) }
   claim if succeeds {
     every serial: Int {
       @holds(serial) == ((old self).holds(serial) or lease.block.has(serial))
@@ -119,11 +151,106 @@ pub fn Desk.issue(edit self) -> Text fails Refusal {
     }
   }
 
+  // The new code is held, and the others keep their states.
+  claim if succeeds {
+    every serial: Int {
+      @state_of(serial)
+        == if serial == serial_of(result.bytes) { :held } else { (old self).state_of(serial) }
+    }
+  }
+
   at = @holdings.find_where(holding => holding.issued < holding.block.size) else fail :run_out
   next = @holdings[at].block.first + @holdings[at].issued
   prove @holds(next) and not @has_issued(next)
   @holdings[at].issued += 1
   codes.encode(next)
+}
+
+// Hands a bag back: a held code becomes collected. Like `void` and `reopen`, it returns the code in
+// capitals. Save the desk before you act on that, as `claimtag.collect` does.
+pub fn Desk.collect(edit self, code: Str) -> Text fails Mistake | Refusal | WrongState {
+  claim succeeds == ((old self).state_of_code(code) == :held)
+  claim if succeeds {
+    was_marked(old self, self, code, :collected)
+  } else {
+    identical(self, old self)
+  }
+
+  @mark(code, :collected)
+}
+
+// Cancels a spoiled tag that has no bag: a held code becomes void.
+pub fn Desk.void(edit self, code: Str) -> Text fails Mistake | Refusal | WrongState {
+  claim succeeds == ((old self).state_of_code(code) == :held)
+  claim if succeeds { was_marked(old self, self, code, :void) } else { identical(self, old self) }
+
+  @mark(code, :void)
+}
+
+// Undoes a mistake: a collected or void code is held again.
+pub fn Desk.reopen(edit self, code: Str) -> Text fails Mistake | Refusal | WrongState {
+  claim succeeds == ((old self).state_of_code(code) is some(:collected | :void))
+  claim if succeeds { was_marked(old self, self, code, :held) } else { identical(self, old self) }
+
+  @mark(code, :held)
+}
+
+// Gives a code a new state, if the one that it's in allows that.
+internal fn Desk.mark(edit self, code: Str, to: CodeState) -> Text
+    fails Mistake | Refusal | WrongState {
+  claim succeeds == ((old self).state_of_code(code) is some(from) and can_change(from, to))
+  claim if succeeds { was_marked(old self, self, code, to) } else { identical(self, old self) }
+  claim if succeeds { result == codes.encode(serial_of(code.bytes)) }
+
+  state = @state(code)
+  if not can_change(state, to) { fail WrongState { state } }
+
+  serial = codes.verify(code)
+  match to {
+    :collected => @collected.add(serial)
+    :void => @voided.add(serial)
+    :held => {
+      @collected.swap_remove(serial)
+      @voided.swap_remove(serial)
+    }
+  }
+
+  codes.encode(serial)
+}
+
+table can_change(from: CodeState, to: CodeState) -> Bool {
+  :held               | :collected or :void => true
+  :collected or :void | :held               => true
+  _                   | _                   => false
+}
+
+// Whether `now` is `was` with this code in this state, and nothing else changed. The holdings alone
+// decide how many codes are left, and which comes next.
+pub spec fn was_marked(was: Desk, now: Desk, code: Str, state: CodeState) -> Bool {
+  now.id == was.id and now.holdings == was.holdings and every serial: Int {
+    now.state_of(serial)
+      == if serial == serial_of(code.bytes) { state } else { was.state_of(serial) }
+  }
+}
+
+// Returns a code's state. It rejects what `verify` does.
+pub fn Desk.state(self, code: Str) -> CodeState fails Mistake | Refusal {
+  claim succeeds == (@state_of_code(code) is not none)
+  claim if succeeds { result == @state_of_code(code) }
+
+  serial = @verify(code)
+  if @collected.has(serial) { :collected } else if @voided.has(serial) { :void } else { :held }
+}
+
+// A number's state, or none if this desk hasn't issued it.
+pub spec fn Desk.state_of(self, serial: Int) -> CodeState? {
+  if not @has_issued(serial) { return none }
+  if @voided.has(serial) { :void } else if @collected.has(serial) { :collected } else { :held }
+}
+
+// The same for a code as it was typed, which has no state if it's miscopied.
+pub spec fn Desk.state_of_code(self, code: Str) -> CodeState? {
+  if is_code(code.bytes) { @state_of(serial_of(code.bytes)) } else { none }
 }
 
 // Like `codes.verify`, but also rejects a code that this desk hasn't issued.
@@ -144,8 +271,11 @@ pub spec fn Desk.has_accepted(self, block: Block) -> Bool {
   any holding in @holdings { holding.block == block }
 }
 
-pub fn Desk.has_issued(self, serial: Int) -> Bool {
-  @holdings.any(holding => holding.block.first <= serial < holding.block.first + holding.issued)
+pub fn Desk.has_issued(self, serial: Int) -> Bool { is_issued(@holdings, serial) }
+
+// This isn't a method, since the JSON reader can't test a claim of Desk's that calls one.
+fn is_issued(holdings: [Holding], serial: Int) -> Bool {
+  holdings.any(holding => holding.block.first <= serial < holding.block.first + holding.issued)
 }
 
 // How many of the desk's numbers haven't been issued.
