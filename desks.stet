@@ -289,3 +289,105 @@ pub fn Desk.codes_left(self) -> Int {
   left = @holdings.sum(holding => i128(holding.block.size - holding.issued))
   Int.of(left) else panic("blocks that don't overlap have at most serial_count numbers")
 }
+
+// Returns the held codes, in the order that they were issued.
+pub fn Desk.held(self) -> List<Text> {
+  claim every code in result { @state_of_code(code) == :held }
+  claim every serial: Int {
+    if @state_of(serial) == :held {
+      any code in result { serial_of(code.bytes) == serial }
+    }
+  }
+
+  claim result.all_distinct(code => serial_of(code.bytes))
+  claim result.size == @count_of(:held)
+
+  @issued_serials()
+    .filter(serial => not @collected.has(serial) and not @voided.has(serial))
+    .map(serial => codes.encode(serial))
+}
+
+// How many of a desk's codes are in each state.
+pub data Counts { held: Int, collected: Int, void: Int }
+
+pub fn Desk.counts(self) -> Counts {
+  claim result.held == @count_of(:held)
+  claim result.collected == @count_of(:collected)
+  claim result.void == @count_of(:void)
+  claim result.held + result.collected + result.void == @issued_serials().size
+
+  proof a_set_counts_its_members(@issued_serials(), @collected)
+  proof a_set_counts_its_members(@issued_serials(), @voided)
+  proof states_add_up(self, @issued_serials())
+
+  issued = @holdings.sum(holding => i128(holding.issued))
+  held = Int.of(issued - @collected.size - @voided.size)
+    else panic("blocks that don't overlap have at most serial_count numbers")
+  Counts { held, collected: @collected.size, void: @voided.size }
+}
+
+// How many of the numbers that the desk has issued are in this state.
+pub spec fn Desk.count_of(self, state: CodeState) -> Int {
+  @issued_serials().count(serial => @state_of(serial) == state)
+}
+
+// A desk finishes each block before it starts the next, so this is the order of issue.
+fn Desk.issued_serials(self) -> List<Serial> {
+  claim every serial in result { @has_issued(serial) }
+  claim every serial: Serial {
+    if @has_issued(serial) { result.has(serial) }
+  }
+
+  claim result.all_distinct(serial => serial)
+  claim result.size == @holdings.sum(holding => holding.issued)
+
+  var serials = List<Serial>()
+  for at, holding in @holdings {
+    invariant every serial in serials { is_issued(@holdings[..at], serial) }
+    invariant every serial: Serial {
+      if is_issued(@holdings[..at], serial) { serials.has(serial) }
+    }
+
+    invariant serials.all_distinct(serial => serial)
+    invariant serials.size == @holdings[..at].sum(earlier => earlier.issued)
+
+    serials.extend(holding.issued_serials())
+  }
+
+  serials
+}
+
+fn Holding.issued_serials(self) -> List<Serial> {
+  claim result.size == @issued and every i in 0..@issued { result[i] == @block.first + i }
+  claim every serial: Serial {
+    result.has(serial) == (@block.first <= serial < @block.first + @issued)
+  } by {
+    prove if @block.first <= serial < @block.first + @issued {
+      result[serial - @block.first] == serial
+    }
+  }
+
+  List.filled_by(@issued, offset => @block.first + offset)
+}
+
+proof fn a_set_counts_its_members(serials: [Serial], members: Set<Serial>) {
+  require serials.all_distinct(serial => serial), every member in members { serials.has(member) }
+
+  claim serials.count(serial => members.has(serial)) == members.size
+
+  spec found = serials.filter(serial => members.has(serial))
+  pigeonhole(found, serial => serial, members.keys())
+  pigeonhole(members.keys(), serial => serial, found)
+}
+
+proof fn states_add_up(desk: Desk, serials: [Serial]) {
+  require every serial in serials { desk.has_issued(serial) }
+
+  spec collected = serials.count(serial => desk.collected.has(serial))
+  spec void = serials.count(serial => desk.voided.has(serial))
+  claim serials.count(serial => desk.state_of(serial) == :collected) == collected
+  claim serials.count(serial => desk.state_of(serial) == :void) == void
+  claim serials.count(serial => desk.state_of(serial) == :held) == serials.size - collected - void
+
+  if serials.size > 0 { states_add_up(desk, serials[..serials.size - 1]) }
+}

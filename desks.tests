@@ -72,6 +72,22 @@ test "a saved desk with impossible records isn't read" {
   expect json.decode_saved<Desk>(with_records(records)) fails json.Error { .. }
 }
 
+test "held codes are listed as they were issued, and a reopened one goes back to its place" {
+  var desk = Desk.new("0000000a")
+  expect desk.held() == []
+  desk.accept(lease_of(2_476_098, 1))
+  desk.accept(lease_of(0, 5))
+  for _ in 0..4 { _ = desk.issue() }
+
+  _ = desk.void("222237")
+  _ = desk.collect("YYYYY6")
+  expect desk.held() == ["222222", "22224D"]
+  expect desk.counts() == Counts { held: 2, collected: 1, void: 1 }
+
+  for code in ["222237", "YYYYY6"] { _ = desk.reopen(code) }
+  expect desk.held() == ["YYYYY6", "222222", "222237", "22224D"]
+}
+
 test "a miscopied code changes no state" {
   var desk = json.decode_saved<Desk>(old_desk)
   expect desk.collect("222273") fails Mistake.wrong_check
@@ -157,5 +173,13 @@ test "a desk matches a plain queue of numbers" (steps: List<Step>) {
     expect desk.codes_left() == waiting.size
     for serial in 0..16 { expect desk.has_issued(serial) == issued.has(serial) }
     for serial, state in states { expect desk.state(codes.encode(serial)) == state }
+
+    held = issued.filter(serial => states[serial] == :held)
+    expect desk.held() == held.map(serial => codes.encode(serial))
+    expect desk.counts() == Counts {
+      held: held.size,
+      collected: states.count((_, state) => state == :collected),
+      void: states.count((_, state) => state == :void),
+    }
   }
 }
