@@ -12,7 +12,7 @@ import io
 import json { Json }
 import system { Disk, Fs }
 import ./codes { Mistake, Serial, is_code, serial_of }
-import ./desks { Desk }
+import ./desks { CodeState, Desk, WrongState, was_marked }
 import ./leases { BlockSize, DeskId, Lease }
 import ./offices { Office }
 import ./seals { seal, unseal }
@@ -95,6 +95,7 @@ pub fn accept(desk_path: Path, granted: Lease)
       and every serial: Int {
         now.holds(serial) == (was.holds(serial) or granted.block.has(serial))
           and now.has_issued(serial) == was.has_issued(serial)
+          and now.state_of(serial) == was.state_of(serial)
       }
   }
 
@@ -117,10 +118,55 @@ pub fn issue(desk_path: Path) -> Text fails Unreadable | HardLinked | desks.Refu
         now.holds(serial) == was.holds(serial)
           and now.has_issued(serial)
             == (was.has_issued(serial) or serial == serial_of(result.bytes))
+          and now.state_of(serial)
+            == if serial == serial_of(result.bytes) { :held } else { was.state_of(serial) }
       }
   }
 
   change(desk_path, (edit desk: Desk) => desk.issue())
+}
+
+// Hands a bag back: a held code becomes collected. Like `void` and `reopen`, it returns the code in
+// capitals, once the change is on disk.
+pub fn collect(desk_path: Path, code: Str) -> Text
+    fails Unreadable | HardLinked | Mistake | desks.Refusal | WrongState | io.Error
+    uses Clock, Log, Random, Timer, files {
+  claim if succeeds {
+    was_updated<Desk>(desk_path) and was_changed(code, [:held], :collected)
+  }
+
+  mark(desk_path, code, :collected)
+}
+
+// Cancels a spoiled tag that has no bag: a held code becomes void.
+pub fn void(desk_path: Path, code: Str) -> Text
+    fails Unreadable | HardLinked | Mistake | desks.Refusal | WrongState | io.Error
+    uses Clock, Log, Random, Timer, files {
+  claim if succeeds {
+    was_updated<Desk>(desk_path) and was_changed(code, [:held], :void)
+  }
+
+  mark(desk_path, code, :void)
+}
+
+// Undoes a mistake: a collected or void code is held again.
+pub fn reopen(desk_path: Path, code: Str) -> Text
+    fails Unreadable | HardLinked | Mistake | desks.Refusal | WrongState | io.Error
+    uses Clock, Log, Random, Timer, files {
+  claim if succeeds {
+    was_updated<Desk>(desk_path) and was_changed(code, [:collected, :void], :held)
+  }
+
+  mark(desk_path, code, :held)
+}
+
+fn mark(desk_path: Path, code: Str, to: CodeState) -> Text {
+  claim if succeeds { was_updated<Desk>(desk_path) }
+  claim if succeeds {
+    was_changed(code, if to == :held { [:collected, :void] } else { [:held] }, to)
+  }
+
+  change(desk_path, (edit desk: Desk) => desk.mark(code, to))
 }
 
 // A desk as it was when its file was read, for looking only. It mustn't give out its Desk, even as
@@ -299,6 +345,16 @@ spec fn was_updated<State: Json + Owned>(path: Path) -> Bool {
     and (any Fs.read returned :ok(found) { found == saved })
     and last encode<State>(state) returned contents
     and (was_written(contents) or was_kept(state))
+}
+
+// Whether the desk that was read had this code in one of the states `from`, and the one that was
+// saved differs from it only by having the code in the state `to`.
+spec fn was_changed(code: Str, from: [CodeState], to: CodeState) -> Bool {
+  last decode<Desk> returned was
+    and last encode<Desk>(now) returned _
+    and was.state_of_code(code) is some(state)
+    and from.has(state)
+    and was_marked(was, now, code, to)
 }
 
 spec fn was_written(contents: [u8]) -> Bool {

@@ -14,6 +14,9 @@ type Command =
   | lease(office: cli.File, desk_id: DeskId, size: BlockSize)  // lease a block, and print its slip
   | accept(desk: cli.File, slip: Text)  // give a desk the block on a slip
   | issue(desk: cli.File)  // print the desk's next code
+  | collect(desk: cli.File, code: Text)  // hand a bag back: a held code becomes collected
+  | void(desk: cli.File, code: Text)  // cancel a spoiled tag: a held code becomes void
+  | reopen(desk: cli.File, code: Text)  // undo a collect or a void: the code is held again
   | status(desk: cli.File)  // print a desk's id and codes left
   | verify(code: Text, VerifyOptions)  // check a code for copying mistakes
 
@@ -29,8 +32,8 @@ const refused_code: u8 = 1
 const file_error_code: u8 = 3
 
 fn run(command: Command) {
-  // A code, a slip or an id is printed only once the library has saved it, in the file that was
-  // named.
+  // A code, a slip, an id or a new state is printed only once the library has saved it, in the file
+  // that was named.
   claim before Console.print(line) {
     match command {
       :new_desk(desk) => last claimtag.create_desk(desk.path()) returned id and line == id
@@ -40,6 +43,12 @@ fn run(command: Command) {
         size,
       ) returned granted and line == granted.slip()
       :issue(desk) => last claimtag.issue(desk.path()) returned code and line == code
+      :collect(desk, typed) =>
+        last claimtag.collect(desk.path(), typed) returned code and line == "{code} collected"
+      :void(desk, typed) =>
+        last claimtag.void(desk.path(), typed) returned code and line == "{code} void"
+      :reopen(desk, typed) =>
+        last claimtag.reopen(desk.path(), typed) returned code and line == "{code} held"
       :status(_) | :verify(_, _) => true
       :new_office(_) | :accept(_, _) => false
     }
@@ -55,6 +64,9 @@ fn run(command: Command) {
       Console.print(claimtag.lease(office.path(), desk_id, size).slip())
     :accept(desk, slip) => claimtag.accept(desk.path(), Lease.from_slip(slip))
     :issue(desk) => Console.print(claimtag.issue(desk.path()))
+    :collect(desk, code) => Console.print("{claimtag.collect(desk.path(), code)} collected")
+    :void(desk, code) => Console.print("{claimtag.void(desk.path(), code)} void")
+    :reopen(desk, code) => Console.print("{claimtag.reopen(desk.path(), code)} held")
     :status(file) => {
       desk = claimtag.read_desk(file.path())
       Console.print("id: {desk.id}\ncodes left: {desk.codes_left()}")
@@ -77,6 +89,7 @@ fn main() -> u8 {
     return match e {
       codes.Mistake(mistake) => io.report(refused_code, "claimtag: rejected: {mistake.message}")
       desks.Refusal(refusal) => io.report(refused_code, "claimtag: {refusal.message}")
+      desks.WrongState(reason) => io.report(refused_code, "claimtag: {reason}")
       leases.DamagedSlip(reason) => io.report(refused_code, "claimtag: {reason}")
       offices.TooFewLeft(reason) => io.report(refused_code, "claimtag: {reason}")
       claimtag.Unreadable(reason) => io.report(file_error_code, "claimtag: {reason}")

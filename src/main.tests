@@ -599,3 +599,93 @@ test "README's steps replace a damaged office and desk, and repeat no number" wi
     expect output_of("verify 222222") == "valid"
   })
 }
+
+const state_changes = ["collect", "void", "reopen"]
+
+// The desk "north" has issued its three codes: 222222 is held, 222237 collected and 22224D void.
+fn with_one_of_each(scene: fn(Str)) {
+  with_festival(slip => {
+    for _ in 0..3 { _ = output_of("issue north") }
+    _ = output_of("collect north 222237")
+    _ = output_of("void north 22224D")
+    scene(slip)
+  })
+}
+
+test "collect, void and reopen print the code in capitals, and its new state" with scenarios {
+  with_one_of_each(_ => {
+    for (arguments, line) in [
+      ("reopen north 22224d", "22224D held"),
+      ("collect north 22224d", "22224D collected"),
+      ("reopen north 22224D", "22224D held"),
+      ("void north 22224d", "22224D void"),
+    ] {
+      expect run_command(arguments) == CommandResult { stdout: "{line}\n" }
+    }
+  })
+}
+
+test "a code in the wrong state is refused, with the state that it's in" with scenarios {
+  with_one_of_each(_ => {
+    before = read_file("north")
+    for (arguments, state) in [
+      ("reopen north 222222", "held"),
+      ("collect north 222237", "collected"),
+      ("void north 222237", "collected"),
+      ("collect north 22224D", "void"),
+      ("void north 22224D", "void"),
+    ] {
+      expect run_command(arguments) == refused("that code is already {state}")
+      expect read_file("north") == before
+    }
+  })
+}
+
+test "a miscopied code, or one that the desk hasn't issued, is refused as by verify"
+    with scenarios {
+  with_one_of_each(_ => {
+    others = output_of("issue south")
+    before = read_file("north")
+    for code in ["222273", "22223", "2222B7", "22222é", "YYYYY6", others] {
+      verdict = run_command("verify {code} --desk north")
+      expect verdict.exit_code == 1 and verdict.stdout == ""
+      for command in state_changes { expect run_command("{command} north {code}") == verdict }
+    }
+
+    expect read_file("north") == before
+  })
+}
+
+test "a missing, damaged or hard-linked file gives 3, whatever the code" with scenarios {
+  with_one_of_each(_ => {
+    before = contents_of("north")
+    write_file("damaged", before.replace(`"collected":[1]`, `"collected":[0]`))
+    main_host().run_function(() => file_details.make_hard_link("north", "other"))
+    for file in ["missing", "damaged", "office", "north", "other"] {
+      verdict = run_command("issue {file}")
+      expect verdict.exit_code == 3 and verdict.stdout == ""
+      for command in state_changes {
+        for code in ["222222", "222237", "22225P", "222273"] {
+          expect run_command("{command} {file} {code}") == verdict
+        }
+      }
+    }
+
+    expect read_file("north") == before and read_file("missing") is none
+  })
+}
+
+test "a desk from an earlier version hands each bag back once" with scenarios {
+  with_tool(() => {
+    saved = each(old_desk, sealed(old_desk.trim()))
+    write_file("north", saved)
+    expect run_command("reopen north 22JW82") == refused("that code is already held")
+    expect run_command("collect north 22JW97").exit_code == 1
+    expect read_file("north") == saved
+
+    expect output_of("collect north 22JW82") == "22JW82 collected"
+    expect contents_of("north").contains("crc32")
+    expect output_of("issue north") == "22JW97"
+    expect run_command("collect north 22JW82") == refused("that code is already collected")
+  })
+}
