@@ -12,7 +12,7 @@ import io
 import json { Json }
 import system { Disk, Fs }
 import ./codes { Mistake, Serial, is_code, serial_of }
-import ./desks { CodeState, Desk, WrongState, was_marked }
+import ./desks { CodeState, Counts, Desk, WrongState, was_marked }
 import ./leases { BlockSize, DeskId, Lease }
 import ./offices { Office }
 import ./seals { seal, unseal }
@@ -190,6 +190,16 @@ pub fn DeskView.codes_left(self) -> Int { @desk.codes_left() }
 pub fn DeskView.verify(self, code: Str) -> Serial fails Mistake | desks.Refusal {
   @desk.verify(code)
 }
+
+// Returns a code's state. It rejects what `verify` does.
+pub fn DeskView.state(self, code: Str) -> CodeState fails Mistake | desks.Refusal {
+  @desk.state(code)
+}
+
+// Returns the held codes, in the order that they were issued.
+pub fn DeskView.held(self) -> List<Text> { @desk.held() }
+
+pub fn DeskView.counts(self) -> Counts { @desk.counts() }
 
 pub fn DeskView.has_issued(self, serial: Int) -> Bool { @desk.has_issued(serial) }
 

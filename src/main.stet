@@ -17,11 +17,12 @@ type Command =
   | collect(desk: cli.File, code: Text)  // hand a bag back: a held code becomes collected
   | void(desk: cli.File, code: Text)  // cancel a spoiled tag: a held code becomes void
   | reopen(desk: cli.File, code: Text)  // undo a collect or a void: the code is held again
-  | status(desk: cli.File)  // print a desk's id and codes left
+  | held(desk: cli.File)  // list the held codes, in the order that they were issued
+  | status(desk: cli.File)  // print a desk's id, codes left, and codes in each state
   | verify(code: Text, VerifyOptions)  // check a code for copying mistakes
 
 data VerifyOptions {
-  desk: cli.File?,  // also require that this desk issued it
+  desk: cli.File?,  // also require that this desk issued it, and say if it's collected or void
 }
 
 Command is cli.Cli
@@ -49,7 +50,7 @@ fn run(command: Command) {
         last claimtag.void(desk.path(), typed) returned code and line == "{code} void"
       :reopen(desk, typed) =>
         last claimtag.reopen(desk.path(), typed) returned code and line == "{code} held"
-      :status(_) | :verify(_, _) => true
+      :held(_) | :status(_) | :verify(_, _) => true
       :new_office(_) | :accept(_, _) => false
     }
   }
@@ -67,20 +68,35 @@ fn run(command: Command) {
     :collect(desk, code) => Console.print("{claimtag.collect(desk.path(), code)} collected")
     :void(desk, code) => Console.print("{claimtag.void(desk.path(), code)} void")
     :reopen(desk, code) => Console.print("{claimtag.reopen(desk.path(), code)} held")
-    :status(file) => {
-      desk = claimtag.read_desk(file.path())
-      Console.print("id: {desk.id}\ncodes left: {desk.codes_left()}")
+    :held(file) => {
+      held = claimtag.read_desk(file.path()).held()
+      if not held.is_empty() { Console.print(held.join("\n")) }
     }
-    :verify(code, options) => {
-      _ = if options.desk is some(file) {
-        claimtag.read_desk(file.path()).verify(code)
-      } else {
-        codes.verify(code)
-      }
-
+    :status(file) => Console.print(status_of(claimtag.read_desk(file.path())))
+    :verify(code, options) => if options.desk is some(file) {
+      Console.print(verdict_for(claimtag.read_desk(file.path()).state(code)))
+    } else {
+      _ = codes.verify(code)
       Console.print("valid")
     }
   }
+}
+
+fn status_of(desk: claimtag.DeskView) -> Text {
+  counts = desk.counts()
+  """
+    id: {desk.id}
+    codes left: {desk.codes_left()}
+    held: {counts.held}
+    collected: {counts.collected}
+    void: {counts.void}
+    """
+}
+
+table verdict_for(state: desks.CodeState) -> Str {
+  :held      => "valid"
+  :collected => "valid, collected"
+  :void      => "valid, void"
 }
 
 fn main() -> u8 {

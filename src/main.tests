@@ -24,6 +24,11 @@ fn output_of(arguments: Str) -> Text {
   ran.stdout.trim_suffix("\n")
 }
 
+// The lines that `status` ends with, without the last newline.
+fn counts(held: Int, collected: Int = 0, void: Int = 0) -> Text {
+  "held: {held}\ncollected: {collected}\nvoid: {void}"
+}
+
 // The file that holds a state with this JSON.
 fn sealed(state: Str) -> Text {
   "\{\n  \"crc32\": \"{crc.crc32(0, state).hex(8)}\",\n  \"state\": {state}\n}\n"
@@ -117,11 +122,11 @@ fn run_out() -> CommandResult {
 
 test "a desk issues its block, refuses, and goes on after another lease" with scenarios {
   with_festival(slip => {
-    expect output_of("status north") == "id: {id_of(slip)}\ncodes left: 3"
+    expect output_of("status north") == "id: {id_of(slip)}\ncodes left: 3\n{counts(0)}"
     expect output_of("issue south") == "22225P"
     for code in ["222222", "222237", "22224D"] { expect output_of("issue north") == code }
     expect run_command("issue north") == run_out()
-    expect output_of("status north") == "id: {id_of(slip)}\ncodes left: 0"
+    expect output_of("status north") == "id: {id_of(slip)}\ncodes left: 0\n{counts(3)}"
 
     _ = output_of("accept north {output_of("lease office {id_of(slip)} 1")}")
     expect output_of("issue north") == "222278"
@@ -277,7 +282,7 @@ test "of three commands that create one file at once, exactly one succeeds" with
       if ran.exit_code != 0 {
         expect ran == already_exists("state")
       } else if commands[at] == "new-desk" {
-        expect output_of("status state") == "id: {ran.stdout}codes left: 0"
+        expect output_of("status state") == "id: {ran.stdout}codes left: 0\n{counts(0)}"
       } else {
         expect read_file("state") == sealed(`{"leased":0}`)
       }
@@ -346,7 +351,9 @@ test "a desk keeps the id that was printed, whatever races, crashes or loses pow
     status = output_of("status north")
     expect runs.count(ran => ran.stdout != "") <= 1
     for ran in runs {
-      if ran.exit_code == 0 or ran.stdout != "" { expect status == "id: {ran.stdout}codes left: 0" }
+      if ran.exit_code == 0 or ran.stdout != "" {
+        expect status == "id: {ran.stdout}codes left: 0\n{counts(0)}"
+      }
     }
   })
 }
@@ -367,7 +374,7 @@ test "a file with a hard link can be read, but isn't changed by either name" wit
         == CommandResult { exit_code: 3, stderr: "claimtag: \"{name}\" {problem}\n" }
     }
 
-    expect output_of("status north") == "id: {id_of(slip)}\ncodes left: 3"
+    expect output_of("status north") == "id: {id_of(slip)}\ncodes left: 3\n{counts(0)}"
     main_host().run_function(() => io.remove("other"))
     expect read_file(file) == before
     _ = output_of("{command} {file}{terms}")
@@ -525,7 +532,7 @@ test "an office's file from before checksums goes on from where it was" with sce
 test "a desk's file from before checksums goes on from where it was" with scenarios {
   with_tool(() => {
     write_file("north", each(old_desk, json.pretty(old_desk.trim()) + "\n"))
-    expect output_of("status north") == "id: 49d66b04\ncodes left: 1"
+    expect output_of("status north") == "id: 49d66b04\ncodes left: 1\n{counts(4)}"
     expect output_of("issue north") == "22JW97"
     expect run_command("accept north 49d66b04-0-3-5c631488") == CommandResult {}
     expect run_command("issue north") == run_out()
@@ -687,5 +694,55 @@ test "a desk from an earlier version hands each bag back once" with scenarios {
     expect contents_of("north").contains("crc32")
     expect output_of("issue north") == "22JW97"
     expect run_command("collect north 22JW82") == refused("that code is already collected")
+  })
+}
+
+test "held, status and verify show the states, and write nothing" with scenarios {
+  with_one_of_each(slip => {
+    before = read_file("north")
+    if each(false, true) {
+      main_host().run_function(() => file_details.make_hard_link("north", "other"))
+    }
+
+    expect run_command("held north") == CommandResult { stdout: "222222\n" }
+    expect output_of("status north") == "id: {id_of(slip)}\ncodes left: 0\n{counts(1, 1, 1)}"
+    for (code, verdict) in [
+      ("222222", "valid"),
+      ("222237", "valid, collected"),
+      ("22224d", "valid, void"),
+    ] {
+      expect output_of("verify {code} --desk north") == verdict
+      expect output_of("verify {code}") == "valid"
+    }
+
+    expect read_file("north") == before
+  })
+}
+
+test "with no code held, held prints nothing" with scenarios {
+  with_one_of_each(_ => {
+    _ = output_of("collect north 222222")
+    for file in ["north", "south"] { expect run_command("held {file}") == CommandResult {} }
+    for file in ["missing", "office"] { expect run_command("held {file}").exit_code == 3 }
+  })
+}
+
+test "a round of bags, at a desk whose blocks aren't in order" with scenarios {
+  with_tool(() => {
+    state = `{"id":"49d66b04","holdings":[{"block":{"first":5003,"size":2},"issued":2},`
+      + `{"block":{"first":0,"size":5},"issued":3}]}`
+    write_file("north", "\{\n  \"crc32\": \"707f72a1\",\n  \"state\": {state}\n}\n")
+
+    expect output_of("collect north 22jw82") == "22JW82 collected"
+    expect run_command("collect north 22JW82") == refused("that code is already collected")
+    expect output_of("void north 222237") == "222237 void"
+    expect output_of("verify 22JW82 --desk north") == "valid, collected"
+    expect output_of("status north")
+      == "id: 49d66b04\ncodes left: 2\nheld: 3\ncollected: 1\nvoid: 1"
+    expect run_command("collect north 22225P")
+      == refused("rejected: this desk hasn't issued that code")
+    expect output_of("reopen north 22JW82") == "22JW82 held"
+    expect run_command("held north") == CommandResult { stdout: "22JW82\n22JW97\n222222\n22224D\n" }
+    expect output_of("issue north") == "22225P"
   })
 }

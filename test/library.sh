@@ -42,6 +42,9 @@ expect_refused() {
 
 expect_refused 'Console.print(claimtag.read_desk("north.json").issue())' unknown-member
 expect_refused 'north.accept(office.lease(north.id, 1))' unknown-member
+for change in collect void reopen; do
+  expect_refused "Console.print(north.$change(\"222222\"))" unknown-member
+done
 expect_refused 'var _desk: Desk = north' type-mismatch
 expect_refused 'var _desk: Desk = north.desk' private-field
 expect_refused 'var _desk = json.decode<Desk>(json.encode(north))' unmet-trait
@@ -62,4 +65,27 @@ diff - output <<END
 $id 2 0
 true false true false
 222222 {"id":"0000000a","holdings":[{"block":{"first":0,"size":2},"issued":1}]} {"leased":2}
+END
+
+# It can hand bags back, from a desk's file or from one that it keeps itself.
+write_program 'Console.print("{claimtag.collect("north.json", "222222")} {north.state("222222")}")
+  north = claimtag.read_desk("north.json")
+  Console.print("{north.state("222222")} {north.held().size} {north.counts().collected}")
+  _ = claimtag.reopen("north.json", "222222")
+  _ = claimtag.void("north.json", "222222")
+
+  var own = Desk.new("0000000a")
+  own.accept(office.lease(own.id, 3))
+  for _ in 0..3 { _ = own.collect(own.issue()) }
+  _ = own.void(own.reopen("222237"))
+  _ = own.reopen("22224d")
+  own = json.decode<Desk>(json.encode(own))
+  Console.print("{own.state("222237")} {own.held().join(" ")} {own.counts().held}")'
+stet run > output 2> log || { cat log; exit 1; }
+"$PROGRAM" verify 222222 --desk north.json >> output
+diff - output <<END
+222222 held
+collected 0 1
+void 22224D 1
+valid, void
 END

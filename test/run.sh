@@ -25,7 +25,10 @@ expect 1 '' lease whole "$id" 1
 expect 0 222222 issue only
 expect 0 valid verify 222222 --desk only
 expect 0 "id: $id
-codes left: 2476098" status only
+codes left: 2476098
+held: 1
+collected: 0
+void: 0" status only
 
 # A file isn't changed while it has a hard link, and then goes on by the name that's kept.
 ln only twin
@@ -80,4 +83,7 @@ test "$(wc -l < offices)" -eq 1
 test "$(sort -u slips | wc -l)" -eq 8
 test "$(grep -c 'already exists' losers)" -eq 14
 expect 0 "id: $(cat ids)
-codes left: 0" status east
+codes left: 0
+held: 0
+collected: 0
+void: 0" status east
