@@ -25,13 +25,16 @@ test "a damaged office is refused, or read as it was saved" (office: Office, bit
 
 test "a damaged desk is refused, or read as it was saved" (
   id: u32,
-  blocks: [(leases.Block, Bool); 3],
+  blocks: [(leases.Block, CodeState?); 3],
   bits: u8,
 ) {
   var desk = Desk.new(id.hex(8))
-  for (block, issues) in blocks {
+  for (block, issues_as) in blocks {
     desk.accept(Lease { desk: desk.id, block }) catch :overlap { continue }
-    if issues and desk.codes_left() > 0 { _ = desk.issue() }
+    if issues_as is some(state) and desk.codes_left() > 0 {
+      code = desk.issue()
+      if state != :held { _ = desk.mark(code, state) }
+    }
   }
 
   expect_no_misreading(desk, bits)

@@ -746,3 +746,85 @@ test "a round of bags, at a desk whose blocks aren't in order" with scenarios {
     expect output_of("issue north") == "22225P"
   })
 }
+
+test "two changes of state act as if one ran after the other" with scenarios {
+  with_one_of_each(slip => {
+    _ = output_of("accept north {output_of("lease office {id_of(slip)} 1")}")
+    check_concurrent(
+      each("collect north 222222", "reopen north 222237"),
+      each(
+        "collect north 222222",
+        "void north 222222",
+        "collect north 222237",
+        "issue north",
+        "held north",
+      ),
+    )
+  })
+}
+
+test "whatever fails, a change of state is saved whole or not at all" with scenarios {
+  with_one_of_each(_ => {
+    command = each("collect north 222222", "void north 222222", "reopen north 222237")
+    check_all_or_nothing(command, reads: ["status north", "held north"])
+  })
+}
+
+test "no bag is handed back twice, whatever races, crashes or loses power" with scenarios {
+  with_one_of_each(_ => {
+    commands = [
+      "collect north 222222",
+      "{each("collect", "void")} north 222222",
+      "collect north 22224D",
+    ]
+    var runs = simulate(() => tasks.map(commands, command => run_command(command)))
+    power_loss()
+    runs.push(run_command("collect north 222222"))
+
+    printed = runs.flat_map(ran => ran.stdout.lines().map(line => Text(line)))
+    state = output_of("verify 222222 --desk north").trim_prefix("valid, ")
+
+    // Only a run that was cut short may save its change and not print it.
+    expect printed == ["222222 {state}"]
+      or (printed == [] and runs[..2].any(ran => ran.exit_code != 0 and ran.exit_code != 1))
+    expect output_of("verify 222237 --desk north") == "valid, collected"
+    expect output_of("verify 22224D --desk north") == "valid, void"
+  })
+}
+
+test "a collect and an issue never undo each other, whatever crashes or loses power"
+    with scenarios {
+  with_festival(_ => {
+    _ = output_of("issue north")
+    commands = ["collect north 222222", "issue north"]
+    runs = simulate(() => tasks.map(commands, command => run_command(command)))
+    power_loss()
+
+    if runs[0].stdout != "" {
+      expect output_of("verify 222222 --desk north") == "valid, collected"
+    }
+
+    if runs[1].stdout != "" { expect output_of("issue north") == "22224D" }
+  })
+}
+
+test "a flipped bit anywhere in a file with records stops every command" with scenarios {
+  with_one_of_each(_ => {
+    reader = each(
+      "collect north 222222",
+      "void north 222222",
+      "reopen north 222237",
+      "held north",
+      "status north",
+      "verify 222237 --desk north",
+    )
+
+    saved = contents_of("north")
+    for at in 0..saved.size {
+      var damaged = copy saved.bytes
+      damaged[at] ^= 1
+      write_file("north", damaged)
+      expect_damaged(reader, "north")
+    }
+  })
+}

@@ -69,6 +69,35 @@ test "$(sort -u codes | wc -l)" -eq 200
 test "$(grep -c 'no codes left' refusals)" -eq 40
 while read -r issued; do expect 0 valid verify "$issued"; done < codes
 
+# Four attendants try to hand back every bag at once, at both desks. Each bag goes once.
+for file in north north-link south south-link; do
+  while read -r issued; do "$PROGRAM" collect $file "$issued" || true; done < codes >> gone 2>> late &
+done
+wait
+
+sed 's/$/ collected/' codes | sort > expected
+sort gone | cmp - expected
+test "$(grep -c 'already collected' late)" -eq 200
+expect 0 '' held north
+
+# A busy weekend: 20,000 codes from 40 blocks, of which all but the last ten have gone.
+blocks=$(seq 0 500 19500 | sed 's/.*/{"block":{"first":&,"size":500},"issued":500}/' | paste -sd, -)
+printf '{"id":"0000000a","holdings":[%s]}\n' "$blocks" > busy
+"$PROGRAM" held busy > all
+test "$(sort -u all | wc -l)" -eq 20000
+printf '{"id":"0000000a","holdings":[%s],"collected":[%s],"voided":[%s]}\n' \
+  "$blocks" "$(seq -s, 0 2 19989)" "$(seq -s, 1 2 19989)" > busy
+expect 0 "$(tail -n 10 all)" held busy
+expect 0 '222237 held' reopen busy 222237
+expect 0 '222237 collected' collect busy 222237
+expect 0 "$(tail -n 1 all) void" void busy "$(tail -n 1 all)"
+expect 0 'valid, collected' verify 222222 --desk busy
+expect 0 'id: 0000000a
+codes left: 0
+held: 9
+collected: 9996
+void: 9995' status busy
+
 # Eight clerks create one office and one desk at once, and each then leases a number.
 for _ in $(seq 8); do
   {
