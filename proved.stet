@@ -1,9 +1,10 @@
-// The main rule, stated whole: the desks that one office leases to never issue a code twice.
+// The main rules, stated whole: the desks that one office leases to never issue a code twice, and
+// never hand a bag back twice.
 //
 // This file is only here for its proofs. It calls the real office, slips and desks, in any order.
 
 import ./codes { is_code, serial_of }
-import ./desks { Desk }
+import ./desks { CodeState, Desk }
 import ./leases { Block, BlockSize, DeskId, Lease }
 import ./offices { Office }
 
@@ -14,6 +15,12 @@ pub type Event =
   | lease(id: DeskId, size: BlockSize)
   | accept(desk: Size, slip: Size)
   | issue(desk: Size)
+  | collect(desk: Size, code: Text)
+  | void(desk: Size, code: Text)
+  | reopen(desk: Size, code: Text)
+
+// A collect, a void or a reopen that succeeded, with its code's number and new state.
+pub data Change { serial: Int, to: CodeState }
 
 // Returns every code that any desk issues. An event that's refused doesn't stop the others.
 pub fn codes_issued(events: [Event]) -> List<Text> {
@@ -23,7 +30,33 @@ pub fn codes_issued(events: [Event]) -> List<Text> {
 
   claim every code in result { is_code(code.bytes) }
 
-  var festival = Festival { office: Office.new(), leases: [], desks: [], issued: [] }
+  run(events).issued
+}
+
+// Returns every change of state at any desk, in order.
+pub fn changes_made(events: [Event]) -> List<Change> {
+  // Once a code is collected or void, it's neither collected nor voided until it's been reopened.
+  claim closes_once(result)
+
+  run(events).changes
+}
+
+spec fn closes_once(changes: [Change]) -> Bool {
+  every j in 0..changes.size {
+    every i in 0..j {
+      if changes[i].serial == changes[j].serial
+          and changes[i].to != :held
+          and changes[j].to != :held {
+        any k in i + 1..j {
+          changes[k].serial == changes[i].serial and changes[k].to == :held
+        }
+      }
+    }
+  }
+}
+
+fn run(events: [Event]) -> Festival {
+  var festival = Festival { office: Office.new(), leases: [], desks: [], issued: [], changes: [] }
   for event in events {
     match event {
       :new_desk(id) => festival.new_desk(id)
@@ -32,13 +65,24 @@ pub fn codes_issued(events: [Event]) -> List<Text> {
         festival.accept(desk, slip)
       }
       :issue(desk) => if desk < festival.desks.size { festival.issue(desk) }
+      :collect(desk, code) => if desk < festival.desks.size {
+        festival.mark(desk, code, :collected)
+      }
+      :void(desk, code) => if desk < festival.desks.size { festival.mark(desk, code, :void) }
+      :reopen(desk, code) => if desk < festival.desks.size { festival.mark(desk, code, :held) }
     }
   }
 
-  festival.issued
+  festival
 }
 
-type Festival { office: Office, leases: List<Lease>, desks: List<Desk>, issued: List<Text> }
+type Festival {
+  office: Office,
+  leases: List<Lease>,
+  desks: List<Desk>,
+  issued: List<Text>,
+  changes: List<Change>,
+}
   // The office has counted every lease, and no two of them share a number.
   claim every lease in @leases { lease.block.first + lease.block.size <= @office.leased }
   claim in_order(@leases)
@@ -57,6 +101,20 @@ type Festival { office: Office, leases: List<Lease>, desks: List<Desk>, issued: 
   claim every j in 0..@issued.size {
     every i in 0..j { serial_of(@issued[i].bytes) != serial_of(@issued[j].bytes) }
   }
+
+  // A desk remembers each code that was collected or voided, until it's reopened.
+  claim closes_once(@changes)
+  claim every i in 0..@changes.size {
+    @changes[i].to == :held
+      or is_reopened(@changes, i)
+      or any desk in @desks { desk.state_of(@changes[i].serial) == @changes[i].to }
+  }
+
+spec fn is_reopened(changes: [Change], at: Int) -> Bool {
+  0 <= at < changes.size and any k in at + 1..changes.size {
+    changes[k].serial == changes[at].serial and changes[k].to == :held
+  }
+}
 
 spec fn in_order(granted: [Lease]) -> Bool {
   every j in 0..granted.size {
@@ -113,6 +171,29 @@ fn Festival.issue(edit self, desk: Size) {
 
   prove every earlier in @issued { serial_of(earlier.bytes) != serial }
   @issued.push(code)
+}
+
+fn Festival.mark(edit self, desk: Size, code: Str, to: CodeState) {
+  require desk < @desks.size
+
+  spec before = @desks
+  _ = match to {
+    :collected => @desks[desk].collect(code) catch _ { return }
+    :void => @desks[desk].void(code) catch _ { return }
+    :held => @desks[desk].reopen(code) catch _ { return }
+  }
+
+  serial = codes.verify(code) catch _ { panic("the desk has verified the code") }
+
+  // No other desk has a state for this number.
+  prove before[desk].holds(serial)
+  prove every other in 0..before.size {
+    if other != desk { not before[other].has_issued(serial) }
+  } by {
+    desks_share_no_number(before[desk], before[other], @leases, serial)
+  }
+
+  @changes.push(Change { serial, to })
 }
 
 proof fn desks_share_no_number(a: Desk, b: Desk, granted: [Lease], serial: Int) {

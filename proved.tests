@@ -22,3 +22,26 @@ test "desks issue their own blocks, from slips that come late, twice or to the w
 
   expect codes_issued(events).map(code => codes.verify(code)) == [3, 2, 0, 1]
 }
+
+// Likewise, this shows that bags do go back.
+test "a code changes state only at its own desk, and only as its state allows" {
+  events: List<Event> = [
+    :new_desk("0000000a"),
+    :new_desk("0000000b"),
+    :lease("0000000a", 2),
+    :accept(0, 0),
+    :collect(0, "222222"),  // It hasn't been issued yet.
+    :issue(0),
+    :issue(0),
+    :collect(1, "222222"),
+    :void(0, "222237"),
+    :collect(0, "222222"),
+    :collect(0, "222222"),
+    :collect(0, "222237"),
+    :reopen(0, "222237"),
+    :collect(0, "222237"),
+  ]
+
+  expect changes_made(events).map(change => (change.serial, change.to))
+    == [(1, CodeState.void), (0, :collected), (1, :held), (1, :collected)]
+}
