@@ -135,6 +135,8 @@ pub fn collect(desk_path: Path, code: Str) -> Text
     was_updated<Desk>(desk_path) and was_changed(code, [:held], :collected)
   }
 
+  claim if succeeds { result == codes.encode(serial_of(code.bytes)) }
+
   mark(desk_path, code, :collected)
 }
 
@@ -145,6 +147,8 @@ pub fn void(desk_path: Path, code: Str) -> Text
   claim if succeeds {
     was_updated<Desk>(desk_path) and was_changed(code, [:held], :void)
   }
+
+  claim if succeeds { result == codes.encode(serial_of(code.bytes)) }
 
   mark(desk_path, code, :void)
 }
@@ -157,6 +161,8 @@ pub fn reopen(desk_path: Path, code: Str) -> Text
     was_updated<Desk>(desk_path) and was_changed(code, [:collected, :void], :held)
   }
 
+  claim if succeeds { result == codes.encode(serial_of(code.bytes)) }
+
   mark(desk_path, code, :held)
 }
 
@@ -165,6 +171,8 @@ fn mark(desk_path: Path, code: Str, to: CodeState) -> Text {
   claim if succeeds {
     was_changed(code, if to == :held { [:collected, :void] } else { [:held] }, to)
   }
+
+  claim if succeeds { result == codes.encode(serial_of(code.bytes)) }
 
   change(desk_path, (edit desk: Desk) => desk.mark(code, to))
 }
@@ -265,6 +273,9 @@ fn decode<State: Json + Owned>(path: Path, saved: [u8]) -> State {
 pub proof fn a_saved_state_reads_back(path: Path, office: Office, desk: Desk) {
   claim identical(decode<Office>(path, encode(office)), office)
   claim identical(decode<Desk>(path, encode(desk)), desk)
+
+  maps_go_by_entries()
+  a_desk_is_read_exactly(path, encode(desk), desk)
 }
 
 // Earlier versions saved a state as one line of JSON, with no checksum.
@@ -272,10 +283,11 @@ pub proof fn an_old_file_reads_back(path: Path, office: Office, desk: Desk) {
   claim identical(decode<Office>(path, concat([json.encode(office), "\n"])), office)
   claim identical(decode<Desk>(path, concat([json.encode(desk), "\n"])), desk)
 
+  maps_go_by_entries()
   seals.one_line_has_no_seal(concat([json.encode(office), "\n"]))
   seals.one_line_has_no_seal(concat([json.encode(desk), "\n"]))
   prove stands_for(concat([json.encode(office), "\n"]), office)
-  prove stands_for(concat([json.encode(desk), "\n"]), desk)
+  a_desk_is_read_exactly(path, concat([json.encode(desk), "\n"]), desk)
 }
 
 // A damaged file is refused, unless it still reads as just what was saved.
@@ -296,12 +308,16 @@ pub proof fn a_changed_byte_is_never_misread(
     identical(found, desk)
   }
 
+  maps_go_by_entries()
   if at < encode(office).size and wrong != encode(office)[at] {
     seals.a_changed_byte_breaks_the_seal(json.encode(office), at, wrong)
   }
 
   if at < encode(desk).size and wrong != encode(desk)[at] {
     seals.a_changed_byte_breaks_the_seal(json.encode(desk), at, wrong)
+  } else if at < encode(desk).size {
+    prove encode(desk).with_item_at(at, wrong) == encode(desk)
+    a_desk_is_read_exactly(path, encode(desk).with_item_at(at, wrong), desk)
   }
 }
 
@@ -314,14 +330,40 @@ pub proof fn a_cut_file_is_never_misread(path: Path, office: Office, desk: Desk,
     identical(found, desk)
   }
 
+  maps_go_by_entries()
   if size < seals.opening.size {
     too_little_is_left(size)
     prove encode(office).first_items(size) == seals.opening.bytes[..size]
     prove encode(desk).first_items(size) == seals.opening.bytes[..size]
   } else {
     if size < encode(office).size { seals.a_cut_breaks_the_seal(json.encode(office), size) }
-    if size < encode(desk).size { seals.a_cut_breaks_the_seal(json.encode(desk), size) }
+    if size < encode(desk).size {
+      seals.a_cut_breaks_the_seal(json.encode(desk), size)
+    } else {
+      prove encode(desk).first_items(size) == encode(desk)
+      a_desk_is_read_exactly(path, encode(desk).first_items(size), desk)
+    }
   }
+}
+
+proof fn a_desk_is_read_exactly(path: Path, contents: [u8], desk: Desk) {
+  require stands_for(contents, desk)
+
+  claim identical(decode<Desk>(path, contents), desk)
+
+  // A desk's sets are read into new hash tables, which no code can tell from the old ones.
+  maps_go_by_entries()
+  spec text = unseal(contents) else []
+  prove json.is_copy(json.decode_saved<Desk>(text), desk)
+  a_copy_is_identical(json.decode_saved<Desk>(text), desk)
+}
+
+proof fn a_copy_is_identical(found: Desk, desk: Desk) {
+  require json.is_copy(found, desk)
+
+  claim identical(found, desk)
+
+  maps_go_by_entries()
 }
 
 // A file that's cut inside its opening seems to have no seal, but it isn't JSON either.
@@ -348,7 +390,7 @@ spec fn was_created<State: Json>(path: Path) -> Bool {
 // Whether there was just one update, which was of this file, and succeeded. The state that was last
 // decoded is one that it read from the disk, and the one that was last encoded is what it left
 // there. So a claim about those two states is a claim about the file.
-spec fn was_updated<State: Json + Owned>(path: Path) -> Bool {
+spec fn was_updated<State: Json + Owned + Copy + Equal>(path: Path) -> Bool {
   io.update.calls.size <= 1
     and io.update(path) returned _
     and last decode<State>(_, saved) returned _
@@ -373,7 +415,10 @@ spec fn was_written(contents: [u8]) -> Bool {
     and last Disk.publish returned :done
 }
 
-// An update that leaves the state as it was, as for a repeated slip, doesn't replace the file.
-spec fn was_kept<State: Json>(state: State) -> Bool {
-  last Fs.read returned :ok(found) and stands_for(found, state)
+// An update that leaves the state as it was, as for a repeated slip, doesn't replace the file. The
+// file then stands for that state, or for an equal one, whose sets may be in another order.
+spec fn was_kept<State: Json + Owned + Copy + Equal>(state: State) -> Bool {
+  last Fs.read returned :ok(found)
+    and (stands_for(found, state)
+      or (last decode<State>(_, saved) returned was and found == saved and was == state))
 }
