@@ -69,9 +69,9 @@ test "$(sort -u codes | wc -l)" -eq 200
 test "$(grep -c 'no codes left' refusals)" -eq 40
 while read -r issued; do expect 0 valid verify "$issued"; done < codes
 
-# Four attendants try to hand back every bag at once, at both desks. Each bag goes once.
+# Two attendants at each desk try to hand back every bag at once. Each bag goes once.
 for file in north north-link south south-link; do
-  while read -r issued; do "$PROGRAM" collect $file "$issued" || true; done < codes >> gone 2>> late &
+  for issued in $(cat codes); do "$PROGRAM" collect $file "$issued" || true; done >> gone 2>> late &
 done
 wait
 
