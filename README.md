@@ -1,7 +1,8 @@
 # claimtag
 
 A library that issues short, handwritten claim codes, and a small command that drives it. An office
-leases blocks of serial numbers to desks, which then issue and verify codes with no connection.
+leases blocks of serial numbers to desks, which then issue and verify codes with no connection, and
+record which bags have gone.
 
 A code looks like `224MHA`: five characters for its serial number, and a check character. They come
 from `23456789ACDEHJMPWXY`, which leaves out characters that look alike in handwriting. An office
@@ -23,7 +24,7 @@ slip=$(./claimtag lease office.json $id 500)   # at the office; send the desk th
 ./claimtag verify 222237                       # valid, at any desk
 ./claimtag verify 222237 --desk north.json     # valid, and this desk issued it
 ./claimtag verify 222273                       # rejected: its check character doesn't match
-./claimtag status north.json                   # the desk's id, and "codes left: 498"
+./claimtag status north.json                   # the desk's id, "codes left: 498", and its counts
 ```
 
 A slip is one line, such as `3fa91c07-1000-500-aef2e284`. It works only at the desk that it names,
@@ -40,8 +41,38 @@ would hand out the same numbers again. If a desk's file is lost, make a new desk
 block. The old tags still pass a plain `verify`.
 
 To give a state file a second name, use a symbolic link. A hard link would turn into a copy at the
-next save, so `lease`, `accept` and `issue` refuse a file that has one. Don't move or hard-link a
+next save, so every command that changes a file refuses a file with one. Don't move or hard-link a
 file while a command is running on it, since that can leave a copy too.
+
+### A bag's round
+Each code that a desk has issued is **held**, **collected** or **void**. It's held when it's issued.
+This goes on from the example above:
+
+```sh
+./claimtag issue north.json                    # 22224D, which is written on a bag's tag
+./claimtag verify 22224d --desk north.json     # valid
+./claimtag collect north.json 22224d           # 22224D collected, so hand the bag back
+./claimtag collect north.json 22224d           # refused: that code is already collected
+./claimtag verify 22224d --desk north.json     # valid, collected
+
+./claimtag void north.json 222237              # 222237 void, for a spoiled tag with no bag
+./claimtag collect north.json 222222           # 222222 collected, but that was a mistake
+./claimtag reopen north.json 222222            # 222222 held
+
+./claimtag status north.json                   # ends with "held: 1", "collected: 1" and "void: 1"
+./claimtag held north.json                     # 222222, the one bag on the shelves at closing
+```
+
+Only a held code can be collected or voided, and only a collected or void one can be reopened.
+`held` lists codes in the order that they were issued, and a reopened one goes back to its place.
+`verify --desk` exits with 0 in all three states, so **hand a bag back on `collect`, not `verify`.**
+
+A code whose output was lost has no bag, but stays held until it's voided. A change of state is
+saved before it's printed, so after a crash or a failure, `verify --desk` shows whether it was made.
+
+A desk from an earlier version still opens, from a file or from your own storage, and **all that it
+had issued counts as held,** even bags that have gone. An earlier version can't open a desk's file
+that has a collected or void code.
 
 ### A damaged file
 Each file is saved with a checksum. If it's damaged, or edited by hand, every command that reads it
@@ -54,7 +85,8 @@ earlier version can't open it.
 
 Don't mend a damaged file, restore it from a backup or believe its counts. Replace it:
 - **A desk's file.** Make a new desk, and lease it a new block. The old desk's unused numbers are
-  wasted. Its tags still pass a plain `verify`, but not `verify --desk`.
+  wasted. Its tags still pass a plain `verify`, but not `verify --desk`. A replaced desk file loses
+  its records of which codes were held, collected or void, and the new desk can't collect old tags.
 - **The office's file.** The desks go on working, but a new office starts at 0, so it has to skip
   all that the old one leased. A slip reads `DESK-FIRST-SIZE-CHECKSUM`. Add FIRST and SIZE on the
   last slip that the office wrote, even if no desk has accepted it. If you aren't sure which was
@@ -80,18 +112,28 @@ fn main() {
 
   code = claimtag.issue("north.json")
   Console.print("{code} is number {codes.verify(code)}")  // 222222 is number 0
+
+  _ = claimtag.collect("north.json", code)  // This fails if the bag has already gone.
+  Console.print("{claimtag.read_desk("north.json").counts().held} bags are left")  // 0
 }
 ```
 
 Those calls open files by their paths, so in your package.stet, end the package's line with
 `trusted`, and put `may edit office.json, north.json` in the limits. The modules `codes`, `leases`,
 `offices` and `desks` need no permissions. If you use them alone, save an `Office` or a `Desk` (as
-JSON) after each change, before anyone sees the slip or the code.
+JSON) after each change, before anyone sees the slip or the code, or gets a bag back. Don't let an
+earlier version save such a desk again, since `json.decode` there would drop its records.
+
+`claimtag.collect`, `void` and `reopen` take a desk's path and a code, and return the code in
+capitals. A `Desk` has methods with the same names. They reject what the desk's `verify` does, and
+fail with `desks.WrongState` if the code's state doesn't allow the change. A `Desk` shows its states
+with `state(code)`, `held()` and `counts()`.
 
 `claimtag.read_desk` returns a `DeskView`, which shows the desk as it was when it was read. It has
-`id`, `codes_left()`, `verify(code)`, `has_issued(serial)` and `holds(serial)`. A program that
-issues from it, or accepts a lease into it, doesn't compile. A call that reads a damaged file fails
-with `claimtag.Unreadable`.
+`id`, `codes_left()`, `verify(code)`, `state(code)`, `held()`, `counts()`, `has_issued(serial)` and
+`holds(serial)`, which is about the desk's blocks and not its bags. A program that issues from it,
+accepts a lease into it or changes a state in it doesn't compile. A call that reads a damaged file
+fails with `claimtag.Unreadable`.
 
 ## What's proved, and what's tested
 ### Proved
@@ -99,6 +141,9 @@ with `claimtag.Unreadable`.
 ids. Whatever the order of leases, accepts and issues, no code comes out twice, even if slips arrive
 late, twice or at the wrong desk. Every code verifies, and a desk accepts every slip that the office
 wrote for it.
+
+**No bag is handed back twice** (proved.stet). Add collects, voids and reopens to those, of any text
+at any desk. Once a code is collected or void, it isn't collected or voided until it's reopened.
 
 Codes:
 - Each serial number has its own code, which verifies and gives that number back.
@@ -117,47 +162,60 @@ An office or a desk in memory:
 - A desk refuses a lease exactly when it names another desk, or overlaps a different block that the
   desk has. Accepting a lease again succeeds and changes nothing.
 - A desk's own verification passes exactly the codes that it has issued.
+- A code is held when it's issued. Issuing and accepting change no other code's state.
+- `collect` and `void` succeed exactly for a held code, and `reopen` for a collected or void one.
+  Each changes that code's state and nothing else, and a refusal changes nothing.
+- `held` lists exactly the held codes, each once. Each of the three counts is exact, and they add up
+  to the number of codes that the desk has issued.
 
 What a file holds:
-- An office or a desk reads back exactly as it was saved, with a checksum or, as earlier versions
-  saved it, without one.
+- An office or a desk, with its records, reads back exactly as it was saved, with a checksum or, as
+  earlier versions saved it, without one.
 - A file that was saved with a checksum, and has any one byte changed or is cut short anywhere, is
   refused or reads back exactly as it was saved.
 
 Files, when a call succeeds:
 - `issue` gives a code that was unused in the desk that it read, and saves the desk with that code
   marked as used. `lease` does the same for its block and the office.
-- `accept` saves the desk with the new block, and forgets no code.
+- `accept` saves the desk with the new block, and forgets no code. Neither it nor `issue` changes
+  the state of a code that was already issued.
+- `collect`, `void` and `reopen` found the code in a state that allows the change, and save the desk
+  with that code's state changed, and nothing else.
 - `read_desk` returns a view of the desk that the file held.
 - A new office is saved with nothing leased. A new desk is saved empty, with the id that you're
   given.
-- `issue`, `lease` and `new-desk` print no code, slip or id but the one that was saved.
+- `issue`, `lease` and `new-desk` print no code, slip or id but the one that was saved. `collect`,
+  `void` and `reopen` print nothing but the code and the state that was saved.
 
 ### Where the proofs stop
 - They assume one office, and one live copy of each office and desk, in a file or in memory.
 - They assume that no two desks draw the same id. Among 100 desks, the chance that two do is about
   one in a million. Such a pair would repeat codes only if both were given the same slip.
-- "No code is issued twice" is proved for offices and desks in memory, one step at a time, and each
+- The two rules in bold are proved for offices and desks in memory, one step at a time, and each
   rule about files is proved for one call. It's only tested that a call reads what the last one
   saved in that file, that commands take turns, that a save survives a crash, and that a new file
   never replaces an old one. A disk with no journal, such as a FAT memory stick, can lose a file in
   a power cut.
 - It's only tested that calls succeed on a healthy disk, and that a failed one does no harm beyond
-  wasting its code or block.
+  wasting its code or block, or saving its change of state without saying so.
 
 ### Only tested
-- No code or block comes out twice across simultaneous commands, kills, power cuts and failing
-  disks. Under the same faults, `new-office` and `new-desk` never replace a file or leave half of
-  one. The faults are simulated, and the built command is also raced on a real disk.
+- No code or block comes out twice, and no bag is handed back twice, across simultaneous commands,
+  kills, power cuts and failing disks. Under the same faults, `new-office` and `new-desk` never
+  replace a file or leave half of one. The faults are simulated, and the built command is also raced
+  on a real disk.
 - Other damage is refused too, such as a byte that's added or lost, or an edit by hand. It has about
   one chance in four billion of matching the checksum.
 - No code or block comes out twice when a file is linked or moved between commands.
 - A slip with a character missing, or with two neighbors swapped, is refused.
-- A desk uses its blocks in the order that it accepted them.
+- A desk uses its blocks in the order that it accepted them, and `held` lists codes in the order
+  that they were issued.
+- All that a desk from an earlier version had issued is held.
 - The alphabet has at most one character from each of 11 groups that look alike, such as `5S`.
 - A `DeskView` gives its desk's answers, and another project can't get a `Desk` out of it.
-- The rest of the command: `accept`, `status`, `verify`, its messages and its exit codes.
+- The rest of the command: `accept`, `held`, `status`, `verify`, its messages and its exit codes.
 
 ### Checked at run time
 Each time that a file is read, it's checked against its checksum and for impossible counts, and a
-desk's for overlapping blocks. Before it's changed, it's checked for hard links.
+desk's for overlapping blocks, and for a record of a code that wasn't issued or that has two states.
+Before it's changed, it's checked for hard links.
