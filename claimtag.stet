@@ -283,7 +283,6 @@ pub proof fn an_old_file_reads_back(path: Path, office: Office, desk: Desk) {
   claim identical(decode<Office>(path, concat([json.encode(office), "\n"])), office)
   claim identical(decode<Desk>(path, concat([json.encode(desk), "\n"])), desk)
 
-  maps_go_by_entries()
   seals.one_line_has_no_seal(concat([json.encode(office), "\n"]))
   seals.one_line_has_no_seal(concat([json.encode(desk), "\n"]))
   prove stands_for(concat([json.encode(office), "\n"]), office)
@@ -354,7 +353,6 @@ proof fn a_desk_is_read_exactly(path: Path, contents: [u8], desk: Desk) {
   // A desk's sets are read into new hash tables, which no code can tell from the old ones.
   maps_go_by_entries()
   spec text = unseal(contents) else []
-  prove json.is_copy(json.decode_saved<Desk>(text), desk)
   a_copy_is_identical(json.decode_saved<Desk>(text), desk)
 }
 

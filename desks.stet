@@ -348,9 +348,6 @@ fn Desk.issued_serials(self) -> List<Serial> {
       if is_issued(@holdings[..at], serial) { serials.has(serial) }
     }
 
-    invariant serials.all_distinct(serial => serial)
-    invariant serials.size == @holdings[..at].sum(earlier => earlier.issued)
-
     serials.extend(holding.issued_serials())
   }
 
@@ -361,10 +358,6 @@ fn Holding.issued_serials(self) -> List<Serial> {
   claim result.size == @issued and every i in 0..@issued { result[i] == @block.first + i }
   claim every serial: Serial {
     result.has(serial) == (@block.first <= serial < @block.first + @issued)
-  } by {
-    prove if @block.first <= serial < @block.first + @issued {
-      result[serial - @block.first] == serial
-    }
   }
 
   List.filled_by(@issued, offset => @block.first + offset)
