@@ -1,11 +1,16 @@
 # Notes
 
 ## Open questions
-None.
+**What should a lease do when its place is already taken?** A lease without a series and one with a
+series draw on the same numbers. The places that the series ticket gives them can overlap: series
+`2` starts at 0, and leases without a series run on into `3`. Rules 1 and 2 come first, so for just
+those leases, the block moves up to the first free place, as the first two of the other rules say.
+Refusing would be safe too, but one lease from series `2` would then stop every lease without a
+series for good.
 
 ## Rules that must always hold
 1. No code is issued twice, by one desk or by two, whatever crashes, restarts or runs at once.
-2. The office never leases two blocks that overlap.
+2. The office never leases two blocks that overlap, with a series or without.
 3. A desk issues only from blocks that were leased to it, and refuses when they run out, but not
    before.
 4. Every code that was issued passes verification.
@@ -22,8 +27,18 @@ None.
     codes that the desk has issued.
 12. Collecting, voiding or reopening changes that one code's state and nothing else: no other code's
     state, nor the codes left, nor which code comes next.
+13. Every code in a block that was leased with a series begins with that series' character.
+14. An office that never leases with a series writes just the slips that it did before there were
+    series.
 
 ## Other rules
+- A lease with a series starts at the series' lowest number that hasn't been leased. That's right
+  after its last block, unless a lease without a series has taken the numbers there.
+- A lease without a series starts right after the last one, unless it would overlap a series' block.
+  Then it starts at the first later place where all of it fits, and the next one follows it. The
+  numbers that it passed over can still be leased, but only with their series.
+- When a lease is refused, the count in the message is the largest size that would have succeeded.
+- An office's JSON is as it was in earlier versions until its first lease with a series.
 - A code or a block counts as used once it's saved. If it's then lost, in a crash or with its output,
   it's skipped for good. The office never takes unused numbers back.
 - A desk uses its blocks in the order that it accepted them.
