@@ -19,6 +19,21 @@ pub const serial_count = base * base * base * base * base
 pub type Serial = Int where 0 <= it < serial_count
 type Digit = Int where 0 <= it < base
 
+// A series is the codes that begin with one character, and is named by it, in either case.
+pub type Series = Text where is_series(it), "must be one character from 23456789ACDEHJMPWXY"
+
+pub const series_count = base
+pub const series_size = base * base * base * base
+
+pub fn is_series(text: Str) -> Bool { text.size == 1 and alphabet.has(text[0].upper_ascii()) }
+
+// Returns the first of a series' numbers. The others follow it.
+pub fn series_start(series: Series) -> Serial {
+  claim result == value(series[0]) * series_size
+
+  alphabet.bytes.find_or_end(series[0].upper_ascii()) * series_size
+}
+
 // Why a text isn't a code.
 pub table Mistake   | message: LogLine {
   unknown_character | "it has a character that no code uses"

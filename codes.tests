@@ -50,3 +50,23 @@ test "the alphabet has no two characters that look alike" {
     expect group.bytes.count(character => alphabet.has(character)) <= 1
   }
 }
+
+test "a series is one character of the alphabet, in either case" {
+  expect is_series(each("2", "9", "A", "a", "Y", "y"))
+  expect not is_series(each("", "Z", "z", "0", "1", "AA", "A ", " ", "é"))
+}
+
+test "each series starts where the one before it ends" {
+  expect series_start("2") == 0
+  expect series_start("3") == 130_321
+  expect series_start("4") == 260_642
+  expect series_start(each("A", "a")) == 1_042_568
+  expect series_start("Y") + series_size == serial_count
+}
+
+test "a series' first and last codes begin with its character" {
+  at = each(0..series_count)
+  series = alphabet[at..at + 1]
+  expect encode(series_start(series)).starts_with("{series}2222")
+  expect encode(series_start(series) + series_size - 1).starts_with("{series}YYYY")
+}
