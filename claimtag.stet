@@ -11,7 +11,7 @@ import file_details
 import io
 import json { Json }
 import system { Disk, Fs }
-import ./codes { Mistake, Serial, is_code, serial_of }
+import ./codes { Mistake, Serial, Series, is_code, serial_of }
 import ./desks { CodeState, Counts, Desk, WrongState, was_marked }
 import ./leases { BlockSize, DeskId, Lease }
 import ./offices { Office }
@@ -64,6 +64,15 @@ pub fn lease(office_path: Path, desk: DeskId, size: BlockSize) -> Lease
   }
 
   change(office_path, (edit office: Office) => office.lease(desk, size))
+}
+
+// Like `lease`, but all of the block's codes begin with the series' character.
+pub fn lease_in_series(office_path: Path, desk: DeskId, size: BlockSize, series: Series) -> Lease
+    fails Unreadable | HardLinked | io.Error | offices.TooFewInSeries
+    uses Clock, Log, Random, Timer, files {
+  claim if succeeds { was_updated<Office>(office_path) }
+
+  change(office_path, (edit office: Office) => office.lease_in_series(desk, size, series))
 }
 
 // Fails if the file exists. The id is random, and not a name that someone chooses, so that a desk

@@ -2,7 +2,7 @@
 import cli
 import io
 import /claimtag
-import /codes
+import /codes { Series }
 import /desks
 import /leases { BlockSize, DeskId, Lease }
 import /offices
@@ -10,22 +10,28 @@ import /offices
 // Issues and verifies claim codes for bag check desks.
 type Command =
   | new_office(office: cli.File)  // create the office's file
-  | new_desk(desk: cli.File)  // create a desk's file, and print its id
-  | lease(office: cli.File, desk_id: DeskId, size: BlockSize)  // lease a block, and print its slip
-  | accept(desk: cli.File, slip: Text)  // give a desk the block on a slip
-  | issue(desk: cli.File)  // print the desk's next code
+  | new_desk(desk: cli.File)      // create a desk's file, and print its id
+  // lease a block, and print its slip
+  | lease(office: cli.File, desk_id: DeskId, size: BlockSize, LeaseOptions)
+  | accept(desk: cli.File, slip: Text)   // give a desk the block on a slip
+  | issue(desk: cli.File)                // print the desk's next code
   | collect(desk: cli.File, code: Text)  // hand a bag back: a held code becomes collected
-  | void(desk: cli.File, code: Text)  // cancel a spoiled tag: a held code becomes void
-  | reopen(desk: cli.File, code: Text)  // undo a collect or a void: the code is held again
-  | held(desk: cli.File)  // list the held codes, in the order that they were issued
-  | status(desk: cli.File)  // print a desk's id, codes left, and codes in each state
-  | verify(code: Text, VerifyOptions)  // check a code for copying mistakes
+  | void(desk: cli.File, code: Text)     // cancel a spoiled tag: a held code becomes void
+  | reopen(desk: cli.File, code: Text)   // undo a collect or a void: the code is held again
+  | held(desk: cli.File)                 // list the held codes, in the order that they were issued
+  | status(desk: cli.File)               // print a desk's id, codes left, and codes in each state
+  | verify(code: Text, VerifyOptions)    // check a code for copying mistakes
+
+data LeaseOptions {
+  series: Series?,  // lease only codes that begin with this character
+}
 
 data VerifyOptions {
   desk: cli.File?,  // also require that this desk issued it, and say if it's collected or void
 }
 
 Command is cli.Cli
+LeaseOptions is cli.Cli { series as "--series C" }
 VerifyOptions is cli.Cli
 
 // The exit codes. A wrong command line exits with 2.
@@ -38,11 +44,13 @@ fn run(command: Command) {
   claim before Console.print(line) {
     match command {
       :new_desk(desk) => last claimtag.create_desk(desk.path()) returned id and line == id
-      :lease(office, desk_id, size) => last claimtag.lease(
-        office.path(),
-        desk_id,
-        size,
-      ) returned granted and line == granted.slip()
+      :lease(office, desk_id, size, options) => if options.series is some(series) {
+        last claimtag.lease_in_series(office.path(), desk_id, size, series) returned granted
+          and line == granted.slip()
+      } else {
+        last claimtag.lease(office.path(), desk_id, size) returned granted
+          and line == granted.slip()
+      }
       :issue(desk) => last claimtag.issue(desk.path()) returned code and line == code
       :collect(desk, typed) =>
         last claimtag.collect(desk.path(), typed) returned code and line == "{code} collected"
@@ -61,8 +69,11 @@ fn run(command: Command) {
   match command {
     :new_office(office) => claimtag.create_office(office.path())
     :new_desk(desk) => Console.print(claimtag.create_desk(desk.path()))
-    :lease(office, desk_id, size) =>
+    :lease(office, desk_id, size, options) => if options.series is some(series) {
+      Console.print(claimtag.lease_in_series(office.path(), desk_id, size, series).slip())
+    } else {
       Console.print(claimtag.lease(office.path(), desk_id, size).slip())
+    }
     :accept(desk, slip) => claimtag.accept(desk.path(), Lease.from_slip(slip))
     :issue(desk) => Console.print(claimtag.issue(desk.path()))
     :collect(desk, code) => Console.print("{claimtag.collect(desk.path(), code)} collected")
@@ -108,6 +119,7 @@ fn main() -> u8 {
       desks.WrongState(reason) => io.report(refused_code, "claimtag: {reason}")
       leases.DamagedSlip(reason) => io.report(refused_code, "claimtag: {reason}")
       offices.TooFewLeft(reason) => io.report(refused_code, "claimtag: {reason}")
+      offices.TooFewInSeries(reason) => io.report(refused_code, "claimtag: {reason}")
       claimtag.Unreadable(reason) => io.report(file_error_code, "claimtag: {reason}")
       claimtag.HardLinked(reason) => io.report(file_error_code, "claimtag: {reason}")
       io.Error(reason) => io.report(file_error_code, "claimtag: {reason}")

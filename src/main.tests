@@ -828,3 +828,59 @@ test "a flipped bit anywhere in a file with records stops every command" with sc
     }
   })
 }
+
+test "an office from an earlier version leases with and without a series" with scenarios {
+  with_tool(() => {
+    write_file("office", each(old_office, sealed(old_office.trim())))
+    expect output_of("lease office 49d66b04 500 --series A") == "49d66b04-1042568-500-85f78171"
+    expect output_of("lease office 54ad3f5e 200 --series 3") == "54ad3f5e-130321-200-2b40611a"
+    expect output_of("lease office 49d66b04 300 --series a") == "49d66b04-1043068-300-1fe8d2fa"
+    expect output_of("lease office 54ad3f5e 20") == "54ad3f5e-5003-20-999058e5"
+
+    before = read_file("office")
+    expect run_command("lease office 49d66b04 130122 --series 3")
+      == refused("that series has too few numbers left to lease: 130121")
+    expect read_file("office") == before
+    expect output_of("lease office 49d66b04 130121 --series 3") == "49d66b04-130521-130121-d5a30887"
+  })
+}
+
+test "one lease can take all of the last series, but no more" with scenarios {
+  with_tool(() => {
+    unused = `{"leased":0}` + "\n"
+    write_file("office", unused)
+    expect run_command("lease office 54ad3f5e 130322 --series Y")
+      == refused("that series has too few numbers left to lease: 130321")
+    expect read_file("office") == unused
+    expect output_of("lease office 54ad3f5e 130321 --series Y")
+      == "54ad3f5e-2345778-130321-4a4894a2"
+  })
+}
+
+test "a series that isn't one character of the alphabet leases nothing" with scenarios {
+  with_tool(() => {
+    write_file("office", old_office)
+    for option in [
+      "--series Z", "--series 0", "--series AA", "--series é", "--series=", "--series",
+    ] {
+      ran = run_command("lease office 54ad3f5e 10 {option}")
+      expect ran.exit_code == 2 and ran.stdout == ""
+    }
+
+    expect read_file("office") == old_office
+  })
+}
+
+test "desks may share a series, and one desk may have several" with scenarios {
+  with_tool(() => {
+    _ = output_of("new-office office")
+    (north, south) = (output_of("new-desk north"), output_of("new-desk south"))
+    _ = output_of("accept north {output_of("lease office {north} 1 --series A")}")
+    _ = output_of("accept south {output_of("lease office {south} 1 --series a")}")
+    _ = output_of("accept north {output_of("lease office {north} 1 --series 3")}")
+    expect output_of("issue north") == "A2222A"
+    expect output_of("issue south") == "A2223J"
+    expect output_of("issue north") == "322223"
+    expect run_command("issue north") == run_out()
+  })
+}
