@@ -364,6 +364,7 @@ test "a file with a hard link can be read, but isn't changed by either name" wit
       ("north", "issue", ""),
       ("north", "accept", " {output_of("lease office {id_of(slip)} 1")}"),
       ("office", "lease", " 0000000a 2"),
+      ("office", "lease", " 0000000a 2 --series A"),
     )
 
     before = read_file(file)
@@ -882,5 +883,42 @@ test "desks may share a series, and one desk may have several" with scenarios {
     expect output_of("issue south") == "A2223J"
     expect output_of("issue north") == "322223"
     expect run_command("issue north") == run_out()
+  })
+}
+
+test "two leases that want the same numbers act as if one ran after the other" with scenarios {
+  with_tool(() => {
+    _ = output_of("new-office office")
+    check_concurrent(
+      "lease office 0000000a 5 --series 2",
+      each("lease office 0000000b 7", "lease office 0000000b 7 --series 2"),
+    )
+  })
+}
+
+test "whatever fails, a lease with a series is saved whole or not at all" with scenarios {
+  with_tool(() => {
+    write_file("office", old_office)
+    check_all_or_nothing("lease office 0000000a 5 --series A")
+  })
+}
+
+test "no series' slip overlaps another, whatever races, crashes or loses power" with scenarios {
+  with_tool(() => {
+    _ = output_of("new-office office")
+    (plain, in_series) = ("lease office 0000000a 2", "lease office 0000000b 2 --series 2")
+    var runs = simulate(() => tasks.map([in_series, plain, in_series], line => run_command(line)))
+    power_loss()
+    for line in [plain, in_series] { runs.push(CommandResult { stdout: output_of(line) }) }
+    expect_no_overlap(runs)
+  })
+}
+
+test "an office whose series' count was lowered leases nothing" with scenarios {
+  with_tool(() => {
+    _ = output_of("new-office office")
+    _ = output_of("lease office 0000000a 500 --series A")
+    write_file("office", contents_of("office").replace(",500,", ",100,"))
+    expect_damaged("lease office 0000000b 5{each("", " --series A")}", "office")
   })
 }

@@ -5,7 +5,7 @@ set -eu
 stet new . tool empty > log
 # This ends by asking for the package to be trusted, which the next line does.
 stet add "$(dirname "$0")/.." festival/claimtag > log 2>&1 || grep -q 'NOT TRUSTED' log
-sed -e '/^package festival/s/$/ trusted/' -e 's/may run nothing/may edit north.json/' \
+sed -e '/^package festival/s/$/ trusted/' -e 's/may run nothing/may edit north.json, office.json/' \
   package.stet > edited
 mv edited package.stet
 
@@ -88,4 +88,17 @@ diff - output <<END
 collected 0 1
 void 22224D 1
 valid, void
+END
+
+# It can lease from a series, in an office's file or in one that it keeps itself.
+write_program 'Console.print("{claimtag.lease_in_series("office.json", north.id, 5, "a").block.first}")
+  _ = office.lease_in_series(north.id, 200, "3")
+  office = json.decode<Office>(json.encode(office))
+  Console.print("{office.lease_in_series(north.id, 1, "3").block.first}")'
+stet run > output 2> log || { cat log; exit 1; }
+"$PROGRAM" lease office.json "$id" 1 --series A | cut -d- -f2 >> output
+diff - output <<END
+1042568
+130521
+1042573
 END

@@ -116,3 +116,16 @@ codes left: 0
 held: 0
 collected: 0
 void: 0" status east
+
+# Clerks lease all of every series at once, which leaves nothing for a lease without one.
+expect 0 '' new-office divided
+for series in 2 3 4 5 6 7 8 9 A C D E H J M P W X Y; do
+  "$PROGRAM" lease divided "$id" 130321 --series $series >> series-slips &
+done
+wait
+
+test "$(cut -d- -f2 series-slips | sort -n)" = "$(seq 0 130321 2345778)"
+expect 1 '' lease divided "$id" 1
+expect 1 '' lease divided "$id" 1 --series y
+expect 1 '' lease whole "$id" 1 --series A
+expect 2 '' lease divided "$id" 1 --series Z
