@@ -14,7 +14,7 @@ import system { Disk, Fs }
 import ./codes { Mistake, Serial, Series, is_code, serial_of }
 import ./desks { CodeState, Counts, Desk, WrongState, was_marked }
 import ./leases { BlockSize, DeskId, Lease }
-import ./offices { Office }
+import ./offices { Office, is_in_series, was_leased }
 import ./seals { seal, unseal }
 
 // A file is only ever written by `change`, or by a call that can't replace one.
@@ -42,7 +42,9 @@ HardLinked is Shown {
 pub fn create_office(path: Path) fails io.Error uses Clock, Log, Random, Timer, files {
   claim never uses files except [io.save_new]
   claim if succeeds {
-    was_created<Office>(path) and last encode<Office>(office) returned _ and office.leased == 0
+    was_created<Office>(path)
+      and last encode<Office>(office) returned _
+      and identical(office, Office.new())
   }
 
   io.save_new(path, encode(Office.new()))
@@ -53,17 +55,26 @@ pub fn lease(office_path: Path, desk: DeskId, size: BlockSize) -> Lease
     uses Clock, Log, Random, Timer, files {
   claim if succeeds { was_updated<Office>(office_path) }
 
-  // The block starts where the file's leases ended, and the saved office counts all of it.
+  // The block was free in the file, and the saved office counts all of it. Until a series is used,
+  // it starts where the file's leases ended.
   claim if succeeds {
     last decode<Office> returned was
       and last encode<Office>(now) returned _
       and result.desk == desk
-      and result.block.first == was.leased
       and result.block.size == size
-      and now.leased == was.leased + size
+      and was_leased(was, now, result.block)
+      and now.leased == result.block.first + size
+      and now.has_used_series() == was.has_used_series()
+      and (was.has_used_series() or result.block.first == was.leased)
   }
 
-  change(office_path, (edit office: Office) => office.lease(desk, size))
+  granted = change(office_path, (edit office: Office) => office.lease(desk, size))
+  prove io.update.calls.size <= 1 and io.update(office_path) returned _
+  prove last decode<Office>(_, saved) returned _
+    and (any Fs.read returned :ok(found) { found == saved })
+  prove last encode<Office>(state) returned contents
+    and (was_written(contents) or was_kept(state, contents))
+  granted
 }
 
 // Like `lease`, but all of the block's codes begin with the series' character.
@@ -71,6 +82,18 @@ pub fn lease_in_series(office_path: Path, desk: DeskId, size: BlockSize, series:
     fails Unreadable | HardLinked | io.Error | offices.TooFewInSeries
     uses Clock, Log, Random, Timer, files {
   claim if succeeds { was_updated<Office>(office_path) }
+
+  // The block was free in the file, and the saved office counts all of it.
+  claim if succeeds {
+    last decode<Office> returned was
+      and last encode<Office>(now) returned _
+      and result.desk == desk
+      and result.block.size == size
+      and was_leased(was, now, result.block)
+      and now.leased == was.leased
+  }
+
+  claim if succeeds { is_in_series(result.block, series) }
 
   change(office_path, (edit office: Office) => office.lease_in_series(desk, size, series))
 }
@@ -132,7 +155,13 @@ pub fn issue(desk_path: Path) -> Text fails Unreadable | HardLinked | desks.Refu
       }
   }
 
-  change(desk_path, (edit desk: Desk) => desk.issue())
+  code = change(desk_path, (edit desk: Desk) => desk.issue())
+  prove io.update.calls.size <= 1 and io.update(desk_path) returned _
+  prove last decode<Desk>(_, saved) returned _
+    and (any Fs.read returned :ok(found) { found == saved })
+  prove last encode<Desk>(state) returned contents
+    and (was_written(contents) or was_kept(state, contents))
+  code
 }
 
 // Hands a bag back: a held code becomes collected. Like `void` and `reopen`, it returns the code in
@@ -247,6 +276,7 @@ fn change<State: Json + Owned + Copy + Equal, Result: Owned, E>(
     updated = encode(state)
 
     // A file with no seal is left as it is until its state changes.
+    prove are_equal(was, state) == (state == was)
     if state == was { copy saved } else { updated }
   })
 
@@ -403,7 +433,7 @@ spec fn was_updated<State: Json + Owned + Copy + Equal>(path: Path) -> Bool {
     and last decode<State>(_, saved) returned _
     and (any Fs.read returned :ok(found) { found == saved })
     and last encode<State>(state) returned contents
-    and (was_written(contents) or was_kept(state))
+    and (was_written(contents) or was_kept(state, contents))
 }
 
 // Whether the desk that was read had this code in one of the states `from`, and the one that was
@@ -423,9 +453,16 @@ spec fn was_written(contents: [u8]) -> Bool {
 }
 
 // An update that leaves the state as it was, as for a repeated slip, doesn't replace the file. The
-// file then stands for that state, or for an equal one, whose sets may be in another order.
-spec fn was_kept<State: Json + Owned + Copy + Equal>(state: State) -> Bool {
+// file then has those very contents, or stands for an equal state, whose sets may be in another
+// order.
+spec fn was_kept<State: Json + Owned + Copy + Equal>(state: State, contents: [u8]) -> Bool {
   last Fs.read returned :ok(found)
-    and (stands_for(found, state)
-      or (last decode<State>(_, saved) returned was and found == saved and was == state))
+    and (found == contents
+      or (last decode<State>(_, saved) returned was and found == saved and are_equal(was, state)))
+}
+
+// This is opaque, since the proof of `change` reaches its limit if it compares offices by parts.
+spec fn are_equal<State: Equal>(a: State, b: State) -> Bool {
+  opaque
+  a == b
 }

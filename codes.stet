@@ -44,6 +44,7 @@ pub table Mistake   | message: LogLine {
 // Returns the code for a serial number, in capitals.
 pub fn encode(serial: Serial) -> Text {
   claim is_code(result.bytes) and serial_of(result.bytes) == serial
+  claim result[0] == alphabet[serial / series_size]
 
   digits: [Digit; 5] = [
     serial / base / base / base / base,

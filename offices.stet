@@ -27,6 +27,11 @@ pub type Office {
   claim if @usage is some(usage) { @leased == 0 or is_leased(usage, @leased - 1) }
 
   claim every method { @leased >= old @leased }
+  claim every method {
+    every serial: Int {
+      if (old self).has_leased(serial) { @has_leased(serial) }
+    }
+  }
 
 pub Office is Json {
   is_saved = true
@@ -47,7 +52,7 @@ TooFewInSeries is Shown {
 }
 
 pub fn Office.new() -> Office {
-  claim result.leased == 0
+  claim result.leased == 0 and not result.has_used_series()
 
   Office { leased: 0 }
 }
@@ -55,8 +60,36 @@ pub fn Office.new() -> Office {
 // Leases the block after the last one that this leased. If that would overlap a series' block, it
 // leases the first later one that's free.
 pub fn Office.lease(edit self, desk: DeskId, size: BlockSize) -> Lease fails TooFewLeft {
-  block = Block { first: first_fit(@current_usage(), @leased, size), size }
-  if @usage is some(usage) { @usage = with_block(usage, block) }
+  // Until a series is used, each block starts just where the last one ended.
+  claim @has_used_series() == (old self).has_used_series()
+  claim if not @has_used_series() {
+    fails == (old @leased + size > serial_count)
+      and if succeeds { result.block.first == old @leased }
+  }
+
+  claim if fails { identical(self, old self) }
+  claim if succeeds {
+    was_leased(old self, self, result.block)
+      and result.desk == desk
+      and result.block.size == size
+      and result.block.first >= old @leased
+      and @leased == result.block.first + size
+  }
+
+  // It passes over a place, or refuses, only if the block wouldn't be free there.
+  claim every first in old @leased..serial_count {
+    if (old self).has_room(first, size) { succeeds and result.block.first <= first }
+  }
+
+  usage = @current_usage()
+  prove every first in @leased..serial_count {
+    if @has_room(first, size) { fits(usage, first, size) }
+  } by {
+    a_free_block_fits(self, usage, first, size)
+  }
+
+  block = Block { first: first_fit(usage, @leased, size), size }
+  if @usage is not none { @usage = with_block(usage, block) }
   @leased = block.first + size
   Lease { desk, block }
 }
@@ -64,6 +97,23 @@ pub fn Office.lease(edit self, desk: DeskId, size: BlockSize) -> Lease fails Too
 // Leases the lowest free numbers of a series, so all of the block's codes begin with its character.
 pub fn Office.lease_in_series(edit self, desk: DeskId, size: BlockSize, series: Series) -> Lease
     fails TooFewInSeries {
+  claim @leased == old @leased
+  claim if fails { identical(self, old self) }
+  claim if succeeds {
+    was_leased(old self, self, result.block)
+      and result.desk == desk
+      and result.block.size == size
+      and is_in_series(result.block, series)
+  }
+
+  // It passes over no free number of the series, and refuses only if too few are left.
+  spec lowest = series_start(series)
+  claim every serial in lowest..lowest + series_size {
+    if not (old self).has_leased(serial) {
+      if succeeds { result.block.first <= serial } else { serial + size > lowest + series_size }
+    }
+  }
+
   usage = @current_usage()
   start = series_start(series)
   used = usage[start / series_size]
@@ -75,7 +125,36 @@ pub fn Office.lease_in_series(edit self, desk: DeskId, size: BlockSize, series: 
   Lease { desk, block }
 }
 
+pub spec fn Office.has_used_series(self) -> Bool { @usage is not none }
+
+pub spec fn Office.has_leased(self, serial: Int) -> Bool {
+  0 <= serial < serial_count
+    and if @usage is some(usage) { is_leased(usage, serial) } else { serial < @leased }
+}
+
+// Whether a block with this start and size would have only free numbers.
+pub spec fn Office.has_room(self, first: Int, size: Int) -> Bool {
+  first + size <= serial_count and every serial in first..first + size { not @has_leased(serial) }
+}
+
+// Whether none of the block's numbers was leased in `was`, and `now` adds just those.
+pub spec fn was_leased(was: Office, now: Office, block: Block) -> Bool {
+  every serial: Int {
+    not (was.has_leased(serial) and block.has(serial))
+      and now.has_leased(serial) == (was.has_leased(serial) or block.has(serial))
+  }
+}
+
+// Whether every code in the block begins with the series' character.
+pub spec fn is_in_series(block: Block, series: Series) -> Bool {
+  every serial: Serial {
+    if block.has(serial) { codes.encode(serial)[0] == series[0].upper_ascii() }
+  }
+}
+
 fn Office.current_usage(self) -> Usage {
+  claim every serial: Serial { is_leased(result, serial) == @has_leased(serial) }
+
   if @usage is some(usage) { return usage }
   if @leased == 0 { return [0; series_count] }
   with_block([0; series_count], Block { first: 0, size: @leased })
@@ -87,8 +166,17 @@ fn is_leased(usage: Usage, serial: Serial) -> Bool {
 
 // Returns where the first free block of this size starts, at or after `from`.
 fn first_fit(usage: Usage, from: SerialCount, size: BlockSize) -> Serial fails TooFewLeft {
+  claim if succeeds { from <= result and fits(usage, result, size) }
+  claim every place in from..serial_count {
+    if fits(usage, place, size) { succeeds and result <= place }
+  }
+
   var first = from, largest = 0
   for at, used in usage {
+    invariant from <= first <= serial_count and 0 <= largest <= serial_count
+    invariant every i in 0..at { usage[i] == 0 or i * series_size + usage[i] <= first }
+    invariant every place in from..first { not fits(usage, place, size) }
+
     start = at * series_size
     if used > 0 and first < start + used {
       if first + size <= start { return first }
@@ -99,6 +187,12 @@ fn first_fit(usage: Usage, from: SerialCount, size: BlockSize) -> Serial fails T
 
   if first + size > serial_count { fail TooFewLeft { left: max(largest, serial_count - first) } }
   first
+}
+
+spec fn fits(usage: Usage, first: Int, size: Int) -> Bool {
+  first + size <= serial_count and every i in 0..series_count {
+    usage[i] == 0 or i * series_size + usage[i] <= first or first + size <= i * series_size
+  }
 }
 
 // Counts a block in each series that it reaches.
@@ -113,4 +207,20 @@ fn with_block(usage: Usage, block: Block) -> Usage {
   }
 
   counted
+}
+
+proof fn a_free_block_fits(office: Office, usage: Usage, first: Serial, size: BlockSize) {
+  require office.has_room(first, size)
+  require every serial: Serial { is_leased(usage, serial) == office.has_leased(serial) }
+
+  claim fits(usage, first, size)
+
+  // If it met a series' leased numbers, the later of their two starts would be in both.
+  prove every i in 0..series_count {
+    usage[i] == 0 or i * series_size + usage[i] <= first or first + size <= i * series_size
+  } by {
+    spec in_both = max(first, i * series_size)
+    prove is_leased(usage, in_both) == office.has_leased(in_both)
+    prove in_both >= first + size or not office.has_leased(in_both)
+  }
 }

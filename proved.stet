@@ -3,7 +3,7 @@
 //
 // This file is only here for its proofs. It calls the real office, slips and desks, in any order.
 
-import ./codes { is_code, serial_of }
+import ./codes { Series, is_code, serial_of }
 import ./desks { CodeState, Desk }
 import ./leases { Block, BlockSize, DeskId, Lease }
 import ./offices { Office }
@@ -13,6 +13,7 @@ import ./offices { Office }
 pub type Event =
   | new_desk(id: DeskId)
   | lease(id: DeskId, size: BlockSize)
+  | lease_in_series(id: DeskId, size: BlockSize, series: Series)
   | accept(desk: Size, slip: Size)
   | issue(desk: Size)
   | collect(desk: Size, code: Text)
@@ -61,6 +62,7 @@ fn run(events: [Event]) -> Festival {
     match event {
       :new_desk(id) => festival.new_desk(id)
       :lease(id, size) => festival.lease(id, size)
+      :lease_in_series(id, size, series) => festival.lease_in_series(id, size, series)
       :accept(desk, slip) => if desk < festival.desks.size and slip < festival.leases.size {
         festival.accept(desk, slip)
       }
@@ -84,8 +86,12 @@ type Festival {
   changes: List<Change>,
 }
   // The office has counted every lease, and no two of them share a number.
-  claim every lease in @leases { lease.block.first + lease.block.size <= @office.leased }
-  claim in_order(@leases)
+  claim every lease in @leases {
+    every serial: Int {
+      if lease.block.has(serial) { @office.has_leased(serial) }
+    }
+  }
+  claim are_apart(@leases)
 
   // Each desk has its own id, and only blocks that were leased to that id.
   claim every j in 0..@desks.size {
@@ -116,11 +122,9 @@ spec fn is_reopened(changes: [Change], at: Int) -> Bool {
   }
 }
 
-spec fn in_order(granted: [Lease]) -> Bool {
+spec fn are_apart(granted: [Lease]) -> Bool {
   every j in 0..granted.size {
-    every i in 0..j {
-      granted[i].block.first + granted[i].block.size <= granted[j].block.first
-    }
+    every i in 0..j { not granted[i].block.overlaps(granted[j].block) }
   }
 }
 
@@ -139,6 +143,11 @@ fn Festival.new_desk(edit self, id: DeskId) {
 
 fn Festival.lease(edit self, id: DeskId, size: BlockSize) {
   granted = @office.lease(id, size) catch _ { return }
+  @leases.push(granted)
+}
+
+fn Festival.lease_in_series(edit self, id: DeskId, size: BlockSize, series: Series) {
+  granted = @office.lease_in_series(id, size, series) catch _ { return }
   @leases.push(granted)
 }
 
@@ -197,14 +206,14 @@ fn Festival.mark(edit self, desk: Size, code: Str, to: CodeState) {
 }
 
 proof fn desks_share_no_number(a: Desk, b: Desk, granted: [Lease], serial: Int) {
-  require in_order(granted), has_only_its_leases(a, granted), has_only_its_leases(b, granted)
+  require are_apart(granted), has_only_its_leases(a, granted), has_only_its_leases(b, granted)
   require 0 <= serial < codes.serial_count, a.id != b.id, a.holds(serial)
 
   claim not b.holds(serial) and not b.has_issued(serial)
 }
 
 proof fn a_lease_is_new_or_repeated(desk: Desk, granted: [Lease], at: Size) {
-  require in_order(granted), has_only_its_leases(desk, granted), at < granted.size
+  require are_apart(granted), has_only_its_leases(desk, granted), at < granted.size
 
   claim every serial: Int {
     if granted[at].block.has(serial) and desk.holds(serial) { desk.has_accepted(granted[at].block) }

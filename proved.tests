@@ -45,3 +45,20 @@ test "a code changes state only at its own desk, and only as its state allows" {
   expect changes_made(events).map(change => (change.serial, change.to))
     == [(1, CodeState.void), (0, :collected), (1, :held), (1, :collected)]
 }
+
+test "leases with and without a series that want the same numbers give different codes" {
+  events: List<Event> = [
+    :new_desk("0000000a"),
+    :lease_in_series("0000000a", 1, "2"),
+    :lease("0000000a", 1),
+    :lease_in_series("0000000a", 1, "3"),
+    :accept(0, 2),
+    :accept(0, 1),
+    :accept(0, 0),
+    :issue(0),
+    :issue(0),
+    :issue(0),
+  ]
+
+  expect codes_issued(events) == ["322223", "222237", "222222"]
+}
