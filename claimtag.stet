@@ -69,6 +69,8 @@ pub fn lease(office_path: Path, desk: DeskId, size: BlockSize) -> Lease
   }
 
   granted = change(office_path, (edit office: Office) => office.lease(desk, size))
+
+  // `was_updated` is too long a search here unless it's taken in parts.
   prove io.update.calls.size <= 1 and io.update(office_path) returned _
   prove last decode<Office>(_, saved) returned _
     and (any Fs.read returned :ok(found) { found == saved })
@@ -156,6 +158,8 @@ pub fn issue(desk_path: Path) -> Text fails Unreadable | HardLinked | desks.Refu
   }
 
   code = change(desk_path, (edit desk: Desk) => desk.issue())
+
+  // As in `lease`, this takes `was_updated` in parts.
   prove io.update.calls.size <= 1 and io.update(desk_path) returned _
   prove last decode<Desk>(_, saved) returned _
     and (any Fs.read returned :ok(found) { found == saved })

@@ -221,6 +221,5 @@ proof fn a_free_block_fits(office: Office, usage: Usage, first: Serial, size: Bl
   } by {
     spec in_both = max(first, i * series_size)
     prove is_leased(usage, in_both) == office.has_leased(in_both)
-    prove in_both >= first + size or not office.has_leased(in_both)
   }
 }
