@@ -44,6 +44,34 @@ To give a state file a second name, use a symbolic link. A hard link would turn 
 next save, so every command that changes a file refuses a file with one. Don't move or hard-link a
 file while a command is running on it, since that can leave a copy too.
 
+### A series for each desk
+A series is the 130,321 codes that begin with one character. Give each desk its own, and a glance at
+a stub shows where the bag is:
+
+```sh
+./claimtag new-office fair.json
+north=$(./claimtag new-desk fair-north.json)
+south=$(./claimtag new-desk fair-south.json)
+./claimtag accept fair-north.json $(./claimtag lease fair.json $north 500 --series A)
+./claimtag accept fair-south.json $(./claimtag lease fair.json $south 500 --series 3)
+
+./claimtag issue fair-north.json               # A2222A
+./claimtag issue fair-south.json               # 322223
+./claimtag lease fair.json $north 300 --series a   # a top-up, whose codes begin with A too
+```
+
+The character is one from the alphabet, in either case. A series' first block starts at its first
+number, and each later one follows the last. If too few are left, the lease is refused, and the
+message says how many there are. Desks may share a series, and a desk may have blocks from several.
+
+A lease without `--series` follows the last one without it. Those start in series `2` and run on
+into `3`, `4` and the rest, so **a series isn't reserved.** Where the two kinds would overlap, the
+later lease moves up to the first place where its block is free. A series' block never moves out of
+its series.
+
+An office from an earlier version can use series straight away. Once it has, an earlier version
+can't open its file.
+
 ### A bag's round
 Each code that a desk has issued is **held**, **collected** or **void**. It's held when it's issued.
 This goes on from the example above:
@@ -89,12 +117,16 @@ Don't mend a damaged file, restore it from a backup or believe its counts. Repla
   its records of which codes were held, collected or void, and the new desk can't collect old tags.
 - **The office's file.** The desks go on working, but a new office starts at 0, so it has to skip
   all that the old one leased. A slip reads `DESK-FIRST-SIZE-CHECKSUM`. Add FIRST and SIZE on the
-  last slip that the office wrote, even if no desk has accepted it. If you aren't sure which was
-  last, choose a number that's certainly higher. Then waste that many before anyone else leases:
+  last slip that the office wrote without a series, even if no desk has accepted it, and waste that
+  many first. Then **do the same for each series that was used:** take its last slip, and add SIZE
+  to the remainder of FIRST divided by 130321. If the series has fewer left, waste all that it has.
+  If you aren't sure which slip was last, choose a number that's certainly higher. Do all this
+  before anyone else leases:
 
 ```sh
 ./claimtag new-office rebuilt.json
 ./claimtag lease rebuilt.json 00000000 1500   # after 3fa91c07-1000-500-…; throw this slip away
+./claimtag lease rebuilt.json 00000000 800 --series A   # after 49d66b04-1043068-300-…; this one too
 mv rebuilt.json office.json
 ```
 
@@ -122,7 +154,14 @@ Those calls open files by their paths, so in your package.stet, end the package'
 `trusted`, and put `may edit office.json, north.json` in the limits. The modules `codes`, `leases`,
 `offices` and `desks` need no permissions. If you use them alone, save an `Office` or a `Desk` (as
 JSON) after each change, before anyone sees the slip or the code, or gets a bag back. Don't let an
-earlier version save such a desk again, since `json.decode` there would drop its records.
+earlier version save such a desk again, since `json.decode` there would drop its records. **Don't
+let one lease from an office that has used a series,** since it would drop the series' counts, and
+their numbers could be leased again.
+
+`claimtag.lease_in_series("office.json", id, 500, "A")` leases from a series, and so does
+`office.lease_in_series(id, 500, "A")` for an `Office` that you keep. Both fail with
+`offices.TooFewInSeries`, whose `left` says how many the series has. `codes.Series.of(text)` checks
+a character that someone typed. An office's `leased` is where its last block without a series ends.
 
 `claimtag.collect`, `void` and `reopen` take a desk's path and a code, and return the code in
 capitals. A `Desk` has methods with the same names. They reject what the desk's `verify` does, and
@@ -138,9 +177,9 @@ fails with `claimtag.Unreadable`.
 ## What's proved, and what's tested
 ### Proved
 **No code is issued twice** (proved.stet). Take one office, and any number of desks with different
-ids. Whatever the order of leases, accepts and issues, no code comes out twice, even if slips arrive
-late, twice or at the wrong desk. Every code verifies, and a desk accepts every slip that the office
-wrote for it.
+ids. Whatever the order of leases (with a series or without), accepts and issues, no code comes out
+twice, even if slips arrive late, twice or at the wrong desk. Every code verifies, and a desk
+accepts every slip that the office wrote for it.
 
 **No bag is handed back twice** (proved.stet). Add collects, voids and reopens to those, of any text
 at any desk. Once a code is collected or void, it isn't collected or voided until it's reopened.
@@ -156,7 +195,12 @@ Slips:
 - A slip with one wrong ASCII character is refused.
 
 An office or a desk in memory:
-- An office never leases a number twice, and refuses only when too few are left.
+- An office never leases a number twice, and a refusal changes nothing.
+- Every code in a block that was leased with a series begins with that character. The block starts
+  at the series' lowest free number, and is refused only when the series has too few left.
+- A block without a series takes the first free place from the end of the last such block, and is
+  refused only if there's none. Until an office uses a series, each block starts just where the last
+  one ended, as in earlier versions.
 - A desk never issues a number twice, issues only from the leases that it has accepted, and refuses
   exactly when those are used up. Its count of codes left is exact.
 - A desk refuses a lease exactly when it names another desk, or overlaps a different block that the
@@ -176,7 +220,8 @@ What a file holds:
 
 Files, when a call succeeds:
 - `issue` gives a code that was unused in the desk that it read, and saves the desk with that code
-  marked as used. `lease` does the same for its block and the office.
+  marked as used. `lease` and `lease_in_series` do the same for their block and the office, and the
+  codes in a series' block begin with its character.
 - `accept` saves the desk with the new block, and forgets no code. Neither it nor `issue` changes
   the state of a code that was already issued.
 - `collect`, `void` and `reopen` found the code in a state that allows the change, and save the desk
@@ -211,6 +256,8 @@ Files, when a call succeeds:
 - A desk uses its blocks in the order that it accepted them, and `held` lists codes in the order
   that they were issued.
 - All that a desk from an earlier version had issued is held.
+- An office that hasn't used a series has the same JSON as in earlier versions.
+- The count in a refused lease is the largest size that would have succeeded.
 - The alphabet has at most one character from each of 11 groups that look alike, such as `5S`.
 - A `DeskView` gives its desk's answers, and another project can't get a `Desk` out of it.
 - The rest of the command: `accept`, `held`, `status`, `verify`, its messages and its exit codes.

@@ -922,3 +922,24 @@ test "an office whose series' count was lowered leases nothing" with scenarios {
     expect_damaged("lease office 0000000b 5{each("", " --series A")}", "office")
   })
 }
+
+test "README's steps replace an office that used series, and repeat no number" with scenarios {
+  with_tool(() => {
+    write_file("office", `{"leased":1500}`)
+    var runs = ["500 --series A", "300 --series A", "10 --series 2"].map(terms => CommandResult {
+      stdout: output_of("lease office 49d66b04 {terms}"),
+    })
+
+    _ = output_of("new-office rebuilt")
+    for terms in ["1500", "{1_043_068 % 130_321 + 300} --series A", "{1500 + 10} --series 2"] {
+      _ = output_of("lease rebuilt 00000000 {terms}")
+    }
+
+    for terms in ["5", "5 --series A", "5 --series 2"] {
+      runs.push(CommandResult { stdout: output_of("lease rebuilt 0000000a {terms}") })
+    }
+
+    expect_no_overlap(runs)
+    expect runs[4].stdout.starts_with("0000000a-1043368-5-")
+  })
+}
