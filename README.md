@@ -126,7 +126,7 @@ Don't mend a damaged file, restore it from a backup or believe its counts. Repla
 ```sh
 ./claimtag new-office rebuilt.json
 ./claimtag lease rebuilt.json 00000000 1500   # after 3fa91c07-1000-500-…; throw this slip away
-./claimtag lease rebuilt.json 00000000 800 --series A   # after 49d66b04-1043068-300-…; this one too
+./claimtag lease rebuilt.json 00000000 800 --series A   # after 49d66b04-1043068-300-…
 mv rebuilt.json office.json
 ```
 
