@@ -46,3 +46,43 @@ fixed, and the owner settled the others as limits, which README.md gives.
    order, so someone who holds one tag can work out the next.
 
 Not tried: a power cut on a real FAT memory stick, which README.md says can lose a file.
+
+## 2027-01-06: second review, after checksums, bag states and series
+### What was tried
+- 400 offices with 60 leases each, with and without a series, against a separate model: exact fits,
+  one too many, and the count in each refusal. Half were replaced twice by README's steps.
+- 80 desks with 150 commands each, against a model of the codes, their states and their order.
+- Odd values for `--series`, sizes, codes and paths, and README's shell examples.
+- A kill, an I/O error or a full disk at 492 points in `new-office`, `lease`, `issue` and `collect`,
+  each followed by a second try. Nothing came out twice, and no file was left unusable.
+- 2,386 damaged copies of an office with series and a desk with records. All were refused.
+- Three earlier versions, built from the history. Their files open, and they refuse the files that
+  README.md says they do. For 200 leases without a series, the last one wrote the same slips.
+- A desk with a whole series collected, in 260 blocks: `collect` and `held` take 0.04 s. With all
+  2,476,099 codes they take 0.4 s in one block, and 7 s in 4,952.
+- The library from another project: 130,000 bags in memory, and 50 tasks leasing from one file.
+
+### Bugs
+None found.
+
+### For the owner to decide
+Each of these was seen, and README.md or NOTES.md names it. The first three can repeat codes with no
+warning. The limits that were settled after the first review aren't listed again.
+1. **An earlier library forgets series and records.** In a program's own storage, the last version
+   read an office that had leased 500 from series `2` with `json.decode`, and leased number 0 again.
+   A version from before bag states dropped a desk's collected codes, so those bags could go twice.
+   The command refuses such files. Should the JSON change so that an earlier library does too?
+2. **Replacing an office depends on remembering every series.** With series `A` left out of README's
+   steps, the new office leased 1042568 again. The office keeps no list of slips, and a slip doesn't
+   say whether it was leased with a series. The steps can also waste a lot: after 70,000 without a
+   series and 500 from series `2`, they use up that series, which had 59,821 left.
+3. **A file from before checksums is trusted until it next changes.** An office whose `5003` had
+   become `1003` leased 1003 again. No command adds a checksum without changing the state.
+4. **A series isn't reserved, so a stub can point to the wrong desk.** Give North 500 from series
+   `2`, and lease South 500 without a series: South's first code is `223986`. Series `3` is reached
+   the same way after about 130,000 numbers. NOTES.md's open question is about the same clash.
+5. **A `collect` that fails may have been saved.** After a late disk error it exits with 3, and a
+   second try says "already collected", though the bag is still on the shelf. The attendant can't
+   tell that from a bag that has gone.
+6. **An earlier version's desk counts all that it issued as held,** so `collect` succeeds once for a
+   bag that went before the upgrade.
