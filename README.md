@@ -198,9 +198,9 @@ An office or a desk in memory:
 - An office never leases a number twice, and a refusal changes nothing.
 - Every code in a block that was leased with a series begins with that character. The block starts
   at the series' lowest free number, and is refused only when the series has too few left.
-- A block without a series takes the first free place from the end of the last such block, and is
-  refused only if there's none. Until an office uses a series, each block starts just where the last
-  one ended, as in earlier versions.
+- Until an office uses a series, each block starts just where the last one ended. After that, a
+  block without a series still follows the last one without, but moves up to the first place where
+  all of it is free. It's refused only if there's no such place.
 - A desk never issues a number twice, issues only from the leases that it has accepted, and refuses
   exactly when those are used up. Its count of codes left is exact.
 - A desk refuses a lease exactly when it names another desk, or overlaps a different block that the
@@ -213,15 +213,16 @@ An office or a desk in memory:
   to the number of codes that the desk has issued.
 
 What a file holds:
-- An office or a desk, with its records, reads back exactly as it was saved, with a checksum or, as
-  earlier versions saved it, without one.
+- An office or a desk, with its records, reads back exactly as it was saved, with a checksum or
+  without one.
 - A file that was saved with a checksum, and has any one byte changed or is cut short anywhere, is
   refused or reads back exactly as it was saved.
 
 Files, when a call succeeds:
 - `issue` gives a code that was unused in the desk that it read, and saves the desk with that code
-  marked as used. `lease` and `lease_in_series` do the same for their block and the office, and the
-  codes in a series' block begin with its character.
+  marked as used.
+- `lease` and `lease_in_series` give a block that was free in the office that they read, and save
+  the office with that block marked as leased. A series' codes all begin with its character.
 - `accept` saves the desk with the new block, and forgets no code. Neither it nor `issue` changes
   the state of a code that was already issued.
 - `collect`, `void` and `reopen` found the code in a state that allows the change, and save the desk
@@ -236,6 +237,8 @@ Files, when a call succeeds:
 - They assume one office, and one live copy of each office and desk, in a file or in memory.
 - They assume that no two desks draw the same id. Among 100 desks, the chance that two do is about
   one in a million. Such a pair would repeat codes only if both were given the same slip.
+- They cover this version alone. It's only tested that files from earlier versions still open, and
+  that an office that hasn't used a series writes the same slips and JSON as they did.
 - The two rules in bold are proved for offices and desks in memory, one step at a time, and each
   rule about files is proved for one call. It's only tested that a call reads what the last one
   saved in that file, that commands take turns, that a save survives a crash, and that a new file
@@ -256,11 +259,12 @@ Files, when a call succeeds:
 - A desk uses its blocks in the order that it accepted them, and `held` lists codes in the order
   that they were issued.
 - All that a desk from an earlier version had issued is held.
-- An office that hasn't used a series has the same JSON as in earlier versions.
+- The steps for replacing a damaged office or desk repeat no code.
 - The count in a refused lease is the largest size that would have succeeded.
 - The alphabet has at most one character from each of 11 groups that look alike, such as `5S`.
 - A `DeskView` gives its desk's answers, and another project can't get a `Desk` out of it.
-- The rest of the command: `accept`, `held`, `status`, `verify`, its messages and its exit codes.
+- The rest of the command: `accept`, `held`, `status`, `verify`, its messages, its exit codes, and
+  how it reads its arguments, including `--series`.
 
 ### Checked at run time
 Each time that a file is read, it's checked against its checksum and for impossible counts, and a
