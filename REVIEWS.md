@@ -86,3 +86,45 @@ warning. The limits that were settled after the first review aren't listed again
    tell that from a bag that has gone.
 6. **An earlier version's desk counts all that it issued as held,** so `collect` succeeds once for a
    bag that went before the upgrade.
+
+## 2027-01-06: third review, of what goes on around a running command
+### What was tried
+- `issue` or `collect` paused at 619 points while a second command ran, and meanwhile a link was
+  pointed at another desk, the folder was moved or swapped, or the lock was removed.
+- Over 50,000 codes issued four commands at a time: beside `status`, under SIGINT, SIGTERM, SIGHUP
+  and SIGSTOP, through links that kept changing, and in a folder held in memory. None repeated.
+- Disks that lack locks, modes, attributes or a rename that won't replace, imitated by failing those
+  system calls. With no random bytes, `new-desk` stops and makes no id.
+- Names of up to 255 bytes or not in UTF-8, `..` after a link, a file named by its descriptor, an
+  output sent to the state file itself, and options given twice.
+- The library from another project: 7,000 calls under short deadlines or cancels, and 3,000 tasks at
+  once. The desk's counts matched the calls that succeeded. Also damaged JSON in one's own storage.
+
+### Bugs
+None found. The first item below comes closest. Like moving a file that's in use, which the owner
+settled as a limit, it takes outside interference in the instant of a save.
+
+### For the owner to decide
+Each of these was seen, and neither README.md nor NOTES.md warns of it.
+1. **Removing the hidden lock file while commands run can empty a desk's file, or repeat a code.**
+   It's `.NAME.….saving~`, beside the state file, so a cleanup of `*~` files can meet it. With four
+   loops of `issue`, and that file removed every 5 ms, 9 of 10 desks ended at 0 bytes, about once in
+   800 removals. For a repeat, pause one `issue` at its rename, remove the file, run a second, and
+   let the first go on while a third is saving. The first two both printed `222237` and exited
+   with 0. In the same way, a bag was collected twice and a block leased twice. With only two
+   commands, one after the other, the paused one failed safely. Should README warn of this?
+2. **A desk can be left waiting, with no time limit.** A command that's paused while it saves holds
+   up every change to that file, though `status` works. On a disk with no locks, one Ctrl-C during a
+   save does too, until the hidden file is removed. The message says to remove it, but that's safe
+   only when no command is running, as item 1 shows.
+3. **An office or a desk in a program's own storage has no checksum.** With `500` changed to `100`
+   in an office's JSON, or `usage` to `usagd`, `json.decode` read it, and it leased numbers of series
+   `A` again. With `collected` changed to `collectee`, a bag that had gone was held again. Each is
+   one flipped bit. Should the library offer its checksum, or README say that it covers files alone?
+4. **One character that's misread in two places can pass.** The first and last characters cancel, so
+   a `4` that looks like a `9` turns `422224` into `922229`. With 500 tags each from series `4` and
+   `9`, reading every `4` as `9` made 23 of the first desk's stubs valid at the other, where
+   `collect` handed over a stranger's bag. SPEC.md asks only for one wrong character. README could
+   advise giving desks series that look nothing alike.
+
+Not tried: a real power cut, a real network or FAT disk, or file permissions as an ordinary user.
