@@ -943,3 +943,25 @@ test "README's steps replace an office that used series, and repeat no number" w
     expect runs[4].stdout.starts_with("0000000a-1043368-5-")
   })
 }
+
+test "an option that's given twice is a wrong command line" with scenarios {
+  with_festival(_ => {
+    _ = output_of("issue north")
+    office = sealed(`{"leased":5003}`)
+    write_file("office", office)
+    for arguments in [
+      "lease office 49d66b04 500 --series A --series 3",
+      "lease office 49d66b04 500 --series Z --series 3",
+      "lease office 49d66b04 500 --series 3 --series 3",
+      "lease --series=3 office 49d66b04 500 --series 3",
+      "verify 222222 --desk north --desk south",
+      "verify --desk=north 222222 --desk=north",
+    ] {
+      ran = run_command(arguments)
+      expect ran.exit_code == 2 and ran.stdout == "" and ran.stderr.contains("was given twice")
+      expect read_file("office") == office
+    }
+
+    expect output_of("lease office 49d66b04 500 --series 3") == "49d66b04-130321-500-21cbad47"
+  })
+}
