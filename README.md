@@ -34,7 +34,8 @@ office keeps no list of desks, so a lease with a mistyped id or size wastes its 
 The exit code is 1 for a refusal or a rejected code, 2 for a wrong command line, and 3 for a file
 that's missing, damaged, hard-linked or can't be written. When standard output can't be written,
 the exit code is 101, and the code or block is wasted. It's wasted too if the output is a pipe that
-nobody reads any more, where the command is ended by SIGPIPE.
+nobody reads any more, where the command is ended by SIGPIPE. An option that's given twice is a wrong
+command line, even with the same value.
 
 **Have one office file for a festival, and never use a copy or a backup of a state file,** since it
 would hand out the same numbers again. If a desk's file is lost, make a new desk and lease it a new

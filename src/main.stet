@@ -111,7 +111,7 @@ table verdict_for(state: desks.CodeState) -> Str {
 }
 
 fn main() -> u8 {
-  command = cli.read<Command>("claimtag") catch e { return cli.report(e) }
+  command = cli.read<Command>("claimtag", reject_repeats: true) catch e { return cli.report(e) }
   run(command) catch e {
     return match e {
       codes.Mistake(mistake) => io.report(refused_code, "claimtag: rejected: {mistake.message}")
