@@ -6,8 +6,8 @@ import json
 import system
 import tasks
 import server/scenarios {
-  CommandResult, check_all_or_nothing, check_concurrent, main_host, power_loss, read_file,
-  read_file_bytes, remove_file, run_command, set_disk_fault, write_file,
+  CommandResult, HostProcess, check_all_or_nothing, check_concurrent, main_host, power_loss,
+  read_file, read_file_bytes, remove_file, run_command, set_disk_fault, start_command, write_file,
 }
 import /leases { Block }
 
@@ -963,5 +963,30 @@ test "an option that's given twice is a wrong command line" with scenarios {
     }
 
     expect output_of("lease office 49d66b04 500 --series 3") == "49d66b04-130321-500-21cbad47"
+  })
+}
+
+// Starts a command, and pauses it in its save, so that it keeps its turn until it gets `:cont`.
+fn pause_in_save(arguments: Str) -> HostProcess {
+  set_disk_fault(:slow(1s))
+  paused = start_command(arguments)
+  scenarios.wait(500ms)
+  paused.signal(:stop)
+  set_disk_fault(:ok)
+  paused
+}
+
+fn busy_message(file: Str) -> Text { "claimtag: \"{file}\": it's busy\n" }
+
+test "an issue gives up on a desk where another is paused in its save" with scenarios {
+  with_festival(_ => {
+    paused = pause_in_save("issue north")
+    second = start_command("issue north")
+    expect second.wait_for_exit(25s) == 3
+    expect second.stdout() == "" and second.stderr() == busy_message("north")
+
+    paused.signal(:cont)
+    expect paused.wait_for_exit(5s) == 0 and paused.stdout() == "222222\n"
+    expect output_of("issue north") == "222237"
   })
 }
