@@ -38,6 +38,10 @@ VerifyOptions is cli.Cli
 const refused_code: u8 = 1
 const file_error_code: u8 = 3
 
+// No command waits more than 10 seconds for its turn at a file, or gives up sooner.
+claim before io.update(wait: limit) { limit == 10s }
+claim before io.save_new(wait: limit) { limit == 10s }
+
 fn run(command: Command) {
   // A code, a slip, an id or a new state is printed only once the library has saved it, in the file
   // that was named.
