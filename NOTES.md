@@ -30,6 +30,7 @@ series for good.
 13. Every code in a block that was leased with a series begins with that series' character.
 14. An office that never leases with a series writes just the slips that it did before there were
     series.
+15. A command that says "busy" has changed nothing.
 
 ## Other rules
 - A lease with a series starts at the series' lowest number that hasn't been leased. That's right
@@ -54,3 +55,4 @@ series for good.
 - The message for a code in the wrong state names that state, and neither of the other two.
 - A desk keeps only each code's present state, so a reopened code is like one that was always held.
 - Codes and slips may be typed in either case, but with no spaces. A desk's id is in lower case.
+- `status`, `held` and `verify` need no turn, so they answer while a file is busy.

@@ -32,10 +32,10 @@ and has its own checksum, so it can be read out over a radio. A lease can't be u
 office keeps no list of desks, so a lease with a mistyped id or size wastes its block.
 
 The exit code is 1 for a refusal or a rejected code, 2 for a wrong command line, and 3 for a file
-that's missing, damaged, hard-linked or can't be written. When standard output can't be written,
-the exit code is 101, and the code or block is wasted. It's wasted too if the output is a pipe that
-nobody reads any more, where the command is ended by SIGPIPE. An option that's given twice is a wrong
-command line, even with the same value.
+that's missing, damaged, hard-linked, busy or can't be written. An option that's given twice is a
+wrong command line, even with the same value. When standard output can't be written, the exit code
+is 101, and the code or block is wasted. It's wasted too if the output is a pipe that nobody reads
+any more, where the command is ended by SIGPIPE.
 
 **Have one office file for a festival, and never use a copy or a backup of a state file,** since it
 would hand out the same numbers again. If a desk's file is lost, make a new desk and lease it a new
@@ -44,6 +44,18 @@ block. The old tags still pass a plain `verify`.
 To give a state file a second name, use a symbolic link. A hard link would turn into a copy at the
 next save, so every command that changes a file refuses a file with one. Don't move or hard-link a
 file while a command is running on it, since that can leave a copy too.
+
+### A busy file
+Commands that change one file take turns. One that has waited 10 seconds for its turn says that the
+file is busy, and exits with 3. It has changed nothing, so let the other command finish, or end it,
+and try again. A command whose turn has come isn't cut short, however slow its save.
+
+The turn is a lock on a hidden file beside the state file, whose name ends in `.saving~`. **Remove
+that file only while nothing is using the state file,** not even a paused command. At any other
+time, removing it can empty the state file or repeat a code, so keep cleanups of `*~` files away.
+If a crash leaves one, the next command clears it, except on a disk with no locks. There the file
+stays busy until you remove it, and Stet's runtime prints a line about that whenever a command has
+to wait. The warning applies there too.
 
 ### A series for each desk
 A series is the 130,321 codes that begin with one character. Give each desk its own, and a glance at
@@ -158,6 +170,10 @@ JSON) after each change, before anyone sees the slip or the code, or gets a bag 
 earlier version save such a desk again, since `json.decode` there would drop its records. **Don't
 let one lease from an office that has used a series,** since it would drop the series' counts, and
 their numbers could be leased again.
+
+A call that saves a file waits for its turn as long as you let it. To set a limit, pass `wait`, as
+in `claimtag.issue("north.json", wait: 10s)`. It then fails with an `io.Error` whose reason is
+`:busy`, and has changed nothing.
 
 `claimtag.lease_in_series("office.json", id, 500, "A")` leases from a series, and so does
 `office.lease_in_series(id, 500, "A")` for an `Office` that you keep. Both fail with

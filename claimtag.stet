@@ -1,6 +1,9 @@
 // Keeps the office and each desk in a file. Changes to one file take turns, even across processes,
 // and each is on disk before its result is returned. So a crash can waste numbers, but can't repeat
 // them.
+//
+// A call that has waited `wait` for its turn fails with an `io.Error` whose reason is `:busy`, and
+// has changed nothing. Unlike a task's deadline, `wait` never cuts a save short.
 
 pub module
 
@@ -39,7 +42,8 @@ HardLinked is Shown {
 }
 
 // Fails if the file exists, since starting again would lease the same numbers again.
-pub fn create_office(path: Path) fails io.Error uses Clock, Log, Random, Timer, files {
+pub fn create_office(path: Path, wait: Duration = forever) fails io.Error
+    uses Clock, Log, Random, Timer, files {
   claim never uses files except [io.save_new]
   claim if succeeds {
     was_created<Office>(path)
@@ -47,10 +51,10 @@ pub fn create_office(path: Path) fails io.Error uses Clock, Log, Random, Timer, 
       and identical(office, Office.new())
   }
 
-  io.save_new(path, encode(Office.new()))
+  io.save_new(path, encode(Office.new()), wait)
 }
 
-pub fn lease(office_path: Path, desk: DeskId, size: BlockSize) -> Lease
+pub fn lease(office_path: Path, desk: DeskId, size: BlockSize, wait: Duration = forever) -> Lease
     fails Unreadable | HardLinked | io.Error | offices.TooFewLeft
     uses Clock, Log, Random, Timer, files {
   claim if succeeds { was_updated<Office>(office_path) }
@@ -68,7 +72,7 @@ pub fn lease(office_path: Path, desk: DeskId, size: BlockSize) -> Lease
       and (was.has_used_series() or result.block.first == was.leased)
   }
 
-  granted = change(office_path, (edit office: Office) => office.lease(desk, size))
+  granted = change(office_path, wait, (edit office: Office) => office.lease(desk, size))
 
   // `was_updated` is too long a search here unless it's taken in parts.
   prove io.update.calls.size <= 1 and io.update(office_path) returned _
@@ -80,8 +84,13 @@ pub fn lease(office_path: Path, desk: DeskId, size: BlockSize) -> Lease
 }
 
 // Like `lease`, but all of the block's codes begin with the series' character.
-pub fn lease_in_series(office_path: Path, desk: DeskId, size: BlockSize, series: Series) -> Lease
-    fails Unreadable | HardLinked | io.Error | offices.TooFewInSeries
+pub fn lease_in_series(
+  office_path: Path,
+  desk: DeskId,
+  size: BlockSize,
+  series: Series,
+  wait: Duration = forever,
+) -> Lease fails Unreadable | HardLinked | io.Error | offices.TooFewInSeries
     uses Clock, Log, Random, Timer, files {
   claim if succeeds { was_updated<Office>(office_path) }
 
@@ -97,12 +106,13 @@ pub fn lease_in_series(office_path: Path, desk: DeskId, size: BlockSize, series:
 
   claim if succeeds { is_in_series(result.block, series) }
 
-  change(office_path, (edit office: Office) => office.lease_in_series(desk, size, series))
+  change(office_path, wait, (edit office: Office) => office.lease_in_series(desk, size, series))
 }
 
 // Fails if the file exists. The id is random, and not a name that someone chooses, so that a desk
 // that's set up again can't accept the slips that it has already used.
-pub fn create_desk(path: Path) -> DeskId fails io.Error uses Clock, Log, Random, Timer, files {
+pub fn create_desk(path: Path, wait: Duration = forever) -> DeskId fails io.Error
+    uses Clock, Log, Random, Timer, files {
   claim never uses files except [io.save_new]
   claim if succeeds {
     was_created<Desk>(path)
@@ -111,11 +121,11 @@ pub fn create_desk(path: Path) -> DeskId fails io.Error uses Clock, Log, Random,
   }
 
   id = DeskId.of(random_id(1 << 32).hex(8)) else panic("32 bits are 8 hex digits")
-  io.save_new(path, encode(Desk.new(id)))
+  io.save_new(path, encode(Desk.new(id)), wait)
   id
 }
 
-pub fn accept(desk_path: Path, granted: Lease)
+pub fn accept(desk_path: Path, granted: Lease, wait: Duration = forever)
     fails Unreadable | HardLinked | desks.Refusal | io.Error uses Clock, Log, Random, Timer, files {
   claim if succeeds { was_updated<Desk>(desk_path) }
 
@@ -133,11 +143,11 @@ pub fn accept(desk_path: Path, granted: Lease)
       }
   }
 
-  _ = change(desk_path, (edit desk: Desk) => desk.accept(granted))
+  _ = change(desk_path, wait, (edit desk: Desk) => desk.accept(granted))
 }
 
-pub fn issue(desk_path: Path) -> Text fails Unreadable | HardLinked | desks.Refusal | io.Error
-    uses Clock, Log, Random, Timer, files {
+pub fn issue(desk_path: Path, wait: Duration = forever) -> Text
+    fails Unreadable | HardLinked | desks.Refusal | io.Error uses Clock, Log, Random, Timer, files {
   claim if succeeds { was_updated<Desk>(desk_path) }
 
   // The code's number was unused in the file, and the saved desk adds it to those it has issued.
@@ -157,7 +167,7 @@ pub fn issue(desk_path: Path) -> Text fails Unreadable | HardLinked | desks.Refu
       }
   }
 
-  code = change(desk_path, (edit desk: Desk) => desk.issue())
+  code = change(desk_path, wait, (edit desk: Desk) => desk.issue())
 
   // As in `lease`, this takes `was_updated` in parts.
   prove io.update.calls.size <= 1 and io.update(desk_path) returned _
@@ -170,7 +180,7 @@ pub fn issue(desk_path: Path) -> Text fails Unreadable | HardLinked | desks.Refu
 
 // Hands a bag back: a held code becomes collected. Like `void` and `reopen`, it returns the code in
 // capitals, once the change is on disk.
-pub fn collect(desk_path: Path, code: Str) -> Text
+pub fn collect(desk_path: Path, code: Str, wait: Duration = forever) -> Text
     fails Unreadable | HardLinked | Mistake | desks.Refusal | WrongState | io.Error
     uses Clock, Log, Random, Timer, files {
   claim if succeeds {
@@ -179,11 +189,11 @@ pub fn collect(desk_path: Path, code: Str) -> Text
 
   claim if succeeds { result == codes.encode(serial_of(code.bytes)) }
 
-  mark(desk_path, code, :collected)
+  mark(desk_path, code, :collected, wait)
 }
 
 // Cancels a spoiled tag that has no bag: a held code becomes void.
-pub fn void(desk_path: Path, code: Str) -> Text
+pub fn void(desk_path: Path, code: Str, wait: Duration = forever) -> Text
     fails Unreadable | HardLinked | Mistake | desks.Refusal | WrongState | io.Error
     uses Clock, Log, Random, Timer, files {
   claim if succeeds {
@@ -192,11 +202,11 @@ pub fn void(desk_path: Path, code: Str) -> Text
 
   claim if succeeds { result == codes.encode(serial_of(code.bytes)) }
 
-  mark(desk_path, code, :void)
+  mark(desk_path, code, :void, wait)
 }
 
 // Undoes a mistake: a collected or void code is held again.
-pub fn reopen(desk_path: Path, code: Str) -> Text
+pub fn reopen(desk_path: Path, code: Str, wait: Duration = forever) -> Text
     fails Unreadable | HardLinked | Mistake | desks.Refusal | WrongState | io.Error
     uses Clock, Log, Random, Timer, files {
   claim if succeeds {
@@ -205,10 +215,10 @@ pub fn reopen(desk_path: Path, code: Str) -> Text
 
   claim if succeeds { result == codes.encode(serial_of(code.bytes)) }
 
-  mark(desk_path, code, :held)
+  mark(desk_path, code, :held, wait)
 }
 
-fn mark(desk_path: Path, code: Str, to: CodeState) -> Text {
+fn mark(desk_path: Path, code: Str, to: CodeState, wait: Duration) -> Text {
   claim if succeeds { was_updated<Desk>(desk_path) }
   claim if succeeds {
     was_changed(code, if to == :held { [:collected, :void] } else { [:held] }, to)
@@ -216,7 +226,7 @@ fn mark(desk_path: Path, code: Str, to: CodeState) -> Text {
 
   claim if succeeds { result == codes.encode(serial_of(code.bytes)) }
 
-  change(desk_path, (edit desk: Desk) => desk.mark(code, to))
+  change(desk_path, wait, (edit desk: Desk) => desk.mark(code, to))
 }
 
 // A desk as it was when its file was read, for looking only. It mustn't give out its Desk, even as
@@ -259,6 +269,7 @@ pub fn DeskView.holds(self, serial: Int) -> Bool { @desk.holds(serial) }
 // Applies `action` to the saved state, and returns its result once the new state is on disk.
 fn change<State: Json + Owned + Copy + Equal, Result: Owned, E>(
   path: Path,
+  wait: Duration,
   action: pure fn(edit State) -> Result fails E,
 ) -> Result {
   // It decodes only what it has just read, and writes only what it has just encoded.
@@ -270,7 +281,7 @@ fn change<State: Json + Owned + Copy + Equal, Result: Owned, E>(
   claim if succeeds { was_updated<State>(path) }
 
   var outcome: Result? = none
-  io.update(path, contents => {
+  io.update(path, wait: wait, contents => {
     // A missing file is never taken for a new one, which would start from the beginning.
     saved = contents else fail io.error(path, :missing)
     was = decode<State>(path, saved)

@@ -38,6 +38,8 @@ VerifyOptions is cli.Cli
 const refused_code: u8 = 1
 const file_error_code: u8 = 3
 
+const wait = 10s
+
 // No command waits more than 10 seconds for its turn at a file, or gives up sooner.
 claim before io.update(wait: limit) { limit == 10s }
 claim before io.save_new(wait: limit) { limit == 10s }
@@ -71,18 +73,18 @@ fn run(command: Command) {
   claim never uses Stdout except [Console.print]
 
   match command {
-    :new_office(office) => claimtag.create_office(office.path())
-    :new_desk(desk) => Console.print(claimtag.create_desk(desk.path()))
+    :new_office(office) => claimtag.create_office(office.path(), wait)
+    :new_desk(desk) => Console.print(claimtag.create_desk(desk.path(), wait))
     :lease(office, desk_id, size, options) => if options.series is some(series) {
-      Console.print(claimtag.lease_in_series(office.path(), desk_id, size, series).slip())
+      Console.print(claimtag.lease_in_series(office.path(), desk_id, size, series, wait).slip())
     } else {
-      Console.print(claimtag.lease(office.path(), desk_id, size).slip())
+      Console.print(claimtag.lease(office.path(), desk_id, size, wait).slip())
     }
-    :accept(desk, slip) => claimtag.accept(desk.path(), Lease.from_slip(slip))
-    :issue(desk) => Console.print(claimtag.issue(desk.path()))
-    :collect(desk, code) => Console.print("{claimtag.collect(desk.path(), code)} collected")
-    :void(desk, code) => Console.print("{claimtag.void(desk.path(), code)} void")
-    :reopen(desk, code) => Console.print("{claimtag.reopen(desk.path(), code)} held")
+    :accept(desk, slip) => claimtag.accept(desk.path(), Lease.from_slip(slip), wait)
+    :issue(desk) => Console.print(claimtag.issue(desk.path(), wait))
+    :collect(desk, code) => Console.print("{claimtag.collect(desk.path(), code, wait)} collected")
+    :void(desk, code) => Console.print("{claimtag.void(desk.path(), code, wait)} void")
+    :reopen(desk, code) => Console.print("{claimtag.reopen(desk.path(), code, wait)} held")
     :held(file) => {
       held = claimtag.read_desk(file.path()).held()
       if not held.is_empty() { Console.print(held.join("\n")) }

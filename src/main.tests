@@ -83,10 +83,14 @@ test "an office never starts again from 0" with scenarios {
   })
 }
 
+// The first is paused at each file operation while the second runs. If the second says "busy", it's
+// run again afterward, so anything that it had changed would show as done twice.
+fn expect_turns_taken(first: Str, second: Str) { check_concurrent(first, second, busy: ["busy"]) }
+
 test "two leases at once act as if one ran after the other" with scenarios {
   with_tool(() => {
     _ = output_of("new-office office")
-    check_concurrent("lease office 0000000a 5", "lease office 0000000b 7")
+    expect_turns_taken("lease office 0000000a 5", "lease office 0000000b 7")
   })
 }
 
@@ -197,7 +201,7 @@ test "two commands at one desk act as if one ran after the other" with scenarios
       "accept north {output_of("lease office {id_of(slip)} 1")}",
       "status north",
     ]
-    check_concurrent(commands[each(0..3)], commands[each(0..2)])
+    expect_turns_taken(commands[each(0..3)], commands[each(0..2)])
   })
 }
 
@@ -751,7 +755,7 @@ test "a round of bags, at a desk whose blocks aren't in order" with scenarios {
 test "two changes of state act as if one ran after the other" with scenarios {
   with_one_of_each(slip => {
     _ = output_of("accept north {output_of("lease office {id_of(slip)} 1")}")
-    check_concurrent(
+    expect_turns_taken(
       each("collect north 222222", "reopen north 222237"),
       each(
         "collect north 222222",
@@ -889,7 +893,7 @@ test "desks may share a series, and one desk may have several" with scenarios {
 test "two leases that want the same numbers act as if one ran after the other" with scenarios {
   with_tool(() => {
     _ = output_of("new-office office")
-    check_concurrent(
+    expect_turns_taken(
       "lease office 0000000a 5 --series 2",
       each("lease office 0000000b 7", "lease office 0000000b 7 --series 2"),
     )
@@ -984,6 +988,7 @@ test "an issue gives up on a desk where another is paused in its save" with scen
     second = start_command("issue north")
     expect second.wait_for_exit(25s) == 3
     expect second.stdout() == "" and second.stderr() == busy_message("north")
+    expect run_command("held north") == CommandResult {}
 
     paused.signal(:cont)
     expect paused.wait_for_exit(5s) == 0 and paused.stdout() == "222222\n"
