@@ -1074,3 +1074,19 @@ test "a library call waits for as long as it takes" with scenarios {
     expect code == "222237"
   })
 }
+
+const warning = "may have been saved, and verify --desk shows whether it was"
+
+test "a collect that fails after its file is replaced says that it may have been saved"
+    with scenarios {
+  with_one_of_each(_ => {
+    set_disk_fault(:error_after(1))  // The new file is synced, but its folder isn't.
+    ran = run_command("collect north 222222")
+    set_disk_fault(:ok)
+    expect output_of("verify 222222 --desk north") == "valid, collected"
+    expect ran == CommandResult {
+      exit_code: 3,
+      stderr: "claimtag: \"north\": the system reported an error. The change {warning}\n",
+    }
+  })
+}
