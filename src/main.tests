@@ -1090,3 +1090,56 @@ test "a collect that fails after its file is replaced says that it may have been
     }
   })
 }
+
+test "wherever the disk fails, a change of state is printed or warned of" with scenarios {
+  with_one_of_each(_ => {
+    (command, code, verdict) = each(
+      ("collect", "222222", "valid, collected"),
+      ("void", "222222", "valid, void"),
+      ("reopen", "222237", "valid"),
+    )
+
+    before = read_file("north")
+    ran = simulate(only: [:error], () => run_command("{command} north {code}"))
+    if ran.exit_code != 0 {
+      expect ran.exit_code == 3 and ran.stdout == "" and ran.stderr.contains(warning)
+    }
+
+    // The advice has to be right too.
+    expect (output_of("verify {code} --desk north") == verdict) == (read_file("north") != before)
+  })
+}
+
+test "there's no warning for a path that isn't a file, or from the other commands" with scenarios {
+  with_festival(_ => {
+    for path in ["missing", "missing/north", "north/north", "/tmp", "/dev/null", "n".repeat(300)] {
+      for command in state_changes {
+        ran = run_command("{command} {path} 222222")
+        expect ran.exit_code == 3 and not ran.stderr.contains(warning)
+      }
+    }
+
+    set_disk_fault(:error)
+    for arguments in ["issue north", "lease office 0000000a 1", "new-desk east"] {
+      ran = run_command(arguments)
+      expect ran.exit_code == 3 and not ran.stderr.contains(warning)
+    }
+  })
+}
+
+test "where nothing can be written, only a sound desk's file gets the warning" with scenarios {
+  with_one_of_each(_ => {
+    write_file("damaged", contents_of("north")[1..])
+    main_host().run_function(() => {
+      file_details.make_hard_link("south", "linked")
+      file_details.chmod(".", 0o555)
+    })
+
+    for file in ["north", "missing", "damaged", "linked", "office"] {
+      for command in state_changes {
+        ran = run_command("{command} {file} 222222")
+        expect ran.exit_code == 3 and ran.stderr.contains(warning) == (file == "north")
+      }
+    }
+  })
+}
