@@ -56,3 +56,5 @@ series for good.
 - A desk keeps only each code's present state, so a reopened code is like one that was always held.
 - Codes and slips may be typed in either case, but with no spaces. A desk's id is in lower case.
 - `status`, `held` and `verify` need no turn, so they answer while a file is busy.
+- "May have been saved" is said of any failure to save a sound desk's file, even an early one such
+  as a full disk, and of any error from a failing disk. A path that isn't a file doesn't get it.

@@ -110,6 +110,8 @@ Only a held code can be collected or voided, and only a collected or void one ca
 
 A code whose output was lost has no bag, but stays held until it's voided. A change of state is
 saved before it's printed, so after a crash or a failure, `verify --desk` shows whether it was made.
+When saving fails in `collect`, `void` or `reopen`, the message says that the change **may have been
+saved.** If it was, a second `collect` says "already collected", though the bag is still there.
 
 A desk from an earlier version still opens, from a file or from your own storage, and **all that it
 had issued counts as held,** even bags that have gone. An earlier version can't open a desk's file
@@ -183,7 +185,8 @@ a character that someone typed. An office's `leased` is where its last block wit
 `claimtag.collect`, `void` and `reopen` take a desk's path and a code, and return the code in
 capitals. A `Desk` has methods with the same names. They reject what the desk's `verify` does, and
 fail with `desks.WrongState` if the code's state doesn't allow the change. A `Desk` shows its states
-with `state(code)`, `held()` and `counts()`.
+with `state(code)`, `held()` and `counts()`. After an `io.Error`, `claimtag.is_failed_save(path, e)`
+says whether to warn that the change may have been saved.
 
 `claimtag.read_desk` returns a `DeskView`, which shows the desk as it was when it was read. It has
 `id`, `codes_left()`, `verify(code)`, `state(code)`, `held()`, `counts()`, `has_issued(serial)` and

@@ -266,6 +266,28 @@ pub fn DeskView.has_issued(self, serial: Int) -> Bool { @desk.has_issued(serial)
 // Whether a number is in one of this desk's blocks.
 pub fn DeskView.holds(self, serial: Int) -> Bool { @desk.holds(serial) }
 
+// Whether a change to a desk that failed with this error failed in saving, and not because the file
+// is busy, missing, unreadable or hard-linked.
+pub fn is_failed_save(desk_path: Path, failure: io.Error) -> Bool uses files {
+  if failure.reason is :busy { return false }
+
+  // Any error after the file was replaced has this reason, and the disk may now fail reads too.
+  if failure.reason is :other { return true }
+
+  // In a folder that can't be written, an update fails before it has looked at the file. So look
+  // now, and if the disk won't say, take the file to be sound.
+  is_changeable_desk(desk_path) catch e {
+    e is io.Error(error) and error.reason is not (:missing | :not_folder | :invalid | :denied)
+  }
+}
+
+fn is_changeable_desk(path: Path) -> Bool {
+  if io.stat(path)?.kind != :file { return false }  // Reading a pipe or a device may never end.
+  _ = read_desk(path)
+  refuse_hard_links(path)
+  true
+}
+
 // Applies `action` to the saved state, and returns its result once the new state is on disk.
 fn change<State: Json + Owned + Copy + Equal, Result: Owned, E>(
   path: Path,

@@ -116,6 +116,16 @@ table verdict_for(state: desks.CodeState) -> Str {
   :void      => "valid, void"
 }
 
+// After a failed save, a second try could say "already collected" of a bag that's still here.
+fn file_error_message(command: Command, failure: io.Error) -> LogLine {
+  match command {
+    :collect(desk, _) | :void(desk, _) | :reopen(desk, _)
+      if claimtag.is_failed_save(desk.path(), failure) =>
+        "{failure}. The change may have been saved, and verify --desk shows whether it was"
+    else => "{failure}"
+  }
+}
+
 fn main() -> u8 {
   command = cli.read<Command>("claimtag", reject_repeats: true) catch e { return cli.report(e) }
   run(command) catch e {
@@ -128,7 +138,8 @@ fn main() -> u8 {
       offices.TooFewInSeries(reason) => io.report(refused_code, "claimtag: {reason}")
       claimtag.Unreadable(reason) => io.report(file_error_code, "claimtag: {reason}")
       claimtag.HardLinked(reason) => io.report(file_error_code, "claimtag: {reason}")
-      io.Error(reason) => io.report(file_error_code, "claimtag: {reason}")
+      io.Error(reason) =>
+        io.report(file_error_code, "claimtag: {file_error_message(command, reason)}")
     }
   }
 
