@@ -1143,3 +1143,32 @@ test "where nothing can be written, only a sound desk's file gets the warning" w
     }
   })
 }
+
+const small_desk = `{"id":"49d66b04","holdings":[{"block":{"first":0,"size":500},"issued":1}]}`
+
+test "a file that can't be read is blamed on the right thing" with scenarios {
+  with_tool(() => {
+    lease = "lease file 49d66b04 500"
+    for (arguments, contents, problem) in [
+      ("held file", sealed(`{"leased":5003}`), "is the wrong kind of file: it's an office's file"),
+      (lease, "{small_desk}\n", "is the wrong kind of file: it's a desk's file"),
+      (
+        "issue file",
+        sealed(small_desk).replace("\n", "\r\n"),
+        "is damaged: it doesn't match its checksum",
+      ),
+      (
+        lease,
+        sealed(`{"leased":5003,"returned":[7]}`),
+        "has a name in it that this version doesn't know, so a newer version may have saved it",
+      ),
+      (lease, `{"leased":5003,"returned":[7]}`, "is damaged: it has an unknown name in it"),
+      (lease, sealed(`{"leased":-1}`), `is damaged: "leased": must be 0 to 2476099`),
+    ] {
+      write_file("file", contents)
+      expect run_command(arguments)
+        == CommandResult { exit_code: 3, stderr: "claimtag: \"file\" {problem}\n" }
+      expect read_file("file") == contents
+    }
+  })
+}
