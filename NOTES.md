@@ -19,7 +19,7 @@ series for good.
    check character.
 7. A file that the program saves, with any one byte changed or cut short at any point, is either
    refused or gives just the answers that it would have given undamaged.
-8. A sound file is never refused as damaged, whether this version saved it or an earlier one did.
+8. A sound file is never called damaged, whichever version saved it, and whichever kind is wanted.
 9. Nothing that `read_desk` returns can issue a code, or change a code's state.
 10. No code is collected twice unless it was reopened in between, and a void code isn't collected
     until it's reopened, whatever crashes, restarts or runs at once.
@@ -58,3 +58,5 @@ series for good.
 - `status`, `held` and `verify` need no turn, so they answer while a file is busy.
 - "May have been saved" is said of any failure to save a sound desk's file, even an early one such
   as a full disk, and of any error from a failing disk. A path that isn't a file doesn't get it.
+- A file with an unknown name and no checksum is called damaged, since a newer version would have
+  saved one. So is a file with impossible counts, even under a matching checksum.

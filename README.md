@@ -122,6 +122,10 @@ Each file is saved with a checksum. If it's damaged, or edited by hand, every co
 refuses it with exit code 3, and leaves it as it is. Even a change to its spaces or line endings
 counts, so don't let an editor or a formatter save it. The checksum doesn't stop a forger.
 
+Two other refusals exit with 3, but **don't replace a file unless it's called damaged.** A sound
+file of the other kind is called "an office's file" or "a desk's file". One with an unknown name
+under a matching checksum may be from a newer version, and the message says so.
+
 A file from an earlier version has no checksum, so it's taken at its word, and **damage to it can
 still repeat codes.** It gets a checksum the next time that its state changes, and after that an
 earlier version can't open it.
@@ -191,8 +195,10 @@ says whether to warn that the change may have been saved.
 `claimtag.read_desk` returns a `DeskView`, which shows the desk as it was when it was read. It has
 `id`, `codes_left()`, `verify(code)`, `state(code)`, `held()`, `counts()`, `has_issued(serial)` and
 `holds(serial)`, which is about the desk's blocks and not its bags. A program that issues from it,
-accepts a lease into it or changes a state in it doesn't compile. A call that reads a damaged file
-fails with `claimtag.Unreadable`.
+accepts a lease into it or changes a state in it doesn't compile.
+
+A call that can't make sense of a file fails with `claimtag.Unreadable`, whose `problem` is
+`:damaged`, `:is_office`, `:is_desk` or `:newer_version`.
 
 ## What's proved, and what's tested
 ### Proved
@@ -237,6 +243,8 @@ What a file holds:
   without one.
 - A file that was saved with a checksum, and has any one byte changed or is cut short anywhere, is
   refused or reads back exactly as it was saved.
+- A sound office's or desk's file is never refused as damaged, even where the other kind is wanted.
+  Which problem it's given then, and the words of the message, are only tested.
 
 Files, when a call succeeds:
 - `issue` gives a code that was unused in the desk that it read, and saves the desk with that code

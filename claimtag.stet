@@ -18,17 +18,23 @@ import ./codes { Mistake, Serial, Series, is_code, serial_of }
 import ./desks { CodeState, Counts, Desk, WrongState, was_marked }
 import ./leases { BlockSize, DeskId, Lease }
 import ./offices { Office, is_in_series, was_leased }
-import ./seals { seal, unseal }
+import ./seals { unseal }
+import ./storage { Problem, encode, stands_for }
 
 // A file is only ever written by `change`, or by a call that can't replace one.
 claim never uses files except [files.read, change, io.save_new]
 
-// The file is damaged, or holds some other kind of state.
-pub data Unreadable { file: Text, reason: json.Error }
+// The file is damaged, holds the other kind of state, or may be from a newer version.
+pub data Unreadable { file: Text, reason: json.Error, problem: Problem = :damaged }
 
 Unreadable is Shown {
   fn text(self) -> LogLine {
-    "{@file} is damaged, or is the wrong kind of file: {@reason}"
+    match @problem {
+      :damaged => "{@file} is damaged: {@reason}"
+      :is_office => "{@file} is the wrong kind of file: it's an office's file"
+      :is_desk => "{@file} is the wrong kind of file: it's a desk's file"
+      :newer_version => "{@file} has an unknown name in it, so a newer version may have saved it"
+    }
   }
 }
 
@@ -327,22 +333,25 @@ fn refuse_hard_links(path: Path) {
   if metadata.links > 1 { fail HardLinked { file: path.display() } }
 }
 
-fn encode<State: Json>(state: State) -> List<u8> {
-  claim stands_for(result, state)
-
-  seal(json.encode(state))
-}
-
 fn decode<State: Json + Owned>(path: Path, saved: [u8]) -> State {
   claim if succeeds { stands_for(saved, result) }
 
-  file = path.display()
-  state = unseal(saved) else fail Unreadable {
-    file,
-    reason: json.Error { path: "", reason: "it doesn't match its checksum" },
+  storage.decode<State>(saved) catch e {
+    fail Unreadable { file: path.display(), reason: e.reason, problem: e.problem }
   }
+}
 
-  json.decode_saved<State>(state) catch reason { fail Unreadable { file, reason } }
+// Whichever kind it's read as, and whether it has a checksum or not.
+pub proof fn a_sound_file_is_never_called_damaged(
+  path: Path,
+  contents: [u8],
+  office: Office,
+  desk: Desk,
+) {
+  require stands_for(contents, office) or stands_for(contents, desk)
+
+  claim not (decode<Office>(path, contents) fails Unreadable { problem: :damaged, .. })
+  claim not (decode<Desk>(path, contents) fails Unreadable { problem: :damaged, .. })
 }
 
 // A restart changes nothing, so the rule in proved.stet holds across restarts too.
@@ -447,13 +456,6 @@ proof fn too_little_is_left(size: Size) {
   spec left = seals.opening.bytes[..size]
   claim json.decode_saved<Office>(left) fails json.Error { .. }
   claim json.decode_saved<Desk>(left) fails json.Error { .. }
-}
-
-// Whether a file with these contents is read as this state.
-spec fn stands_for<State: Json>(contents: [u8], state: State) -> Bool {
-  unseal(contents) is some(text)
-    and is_utf8(json.unmarked(text))
-    and json.means_as_saved(json.unmarked(text), state)
 }
 
 // Whether this file was created, with the state that was last encoded.

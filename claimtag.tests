@@ -1,4 +1,5 @@
 import system
+import ./seals { seal }
 
 // Cuts the file at each position, or there removes a byte, adds one, or changes some bits.
 fn expect_no_misreading<State: Json + Owned>(state: State, bits: u8) {

@@ -30,7 +30,7 @@ pub fn unseal(file: [u8]) -> [u8]? {
 }
 
 // Either part is enough, so that one bad byte can't make a file pass for one that had no seal.
-fn was_sealed(file: [u8]) -> Bool {
+pub fn was_sealed(file: [u8]) -> Bool {
   file.starts_with(opening) or file.slice(middle_at, state_at) == middle.bytes
 }
 

@@ -1160,7 +1160,7 @@ test "a file that can't be read is blamed on the right thing" with scenarios {
       (
         lease,
         sealed(`{"leased":5003,"returned":[7]}`),
-        "has a name in it that this version doesn't know, so a newer version may have saved it",
+        "has an unknown name in it, so a newer version may have saved it",
       ),
       (lease, `{"leased":5003,"returned":[7]}`, "is damaged: it has an unknown name in it"),
       (lease, sealed(`{"leased":-1}`), `is damaged: "leased": must be 0 to 2476099`),
