@@ -14,6 +14,14 @@ pub type Problem = damaged | is_office | is_desk | newer_version
 
 pub data Unreadable { problem: Problem, reason: json.Error }
 
+pub fn encode_office(office: Office) -> Text { json.encode(office) }
+
+pub fn encode_desk(desk: Desk) -> Text { json.encode(desk) }
+
+pub fn decode_office(stored: [u8]) -> Office fails json.Error { json.decode<Office>(stored) }
+
+pub fn decode_desk(stored: [u8]) -> Desk fails json.Error { json.decode<Desk>(stored) }
+
 internal fn encode<State: Json>(state: State) -> List<u8> {
   claim stands_for(result, state)
 
@@ -52,6 +60,34 @@ fn is_unknown_name(error: json.Error) -> Bool {
 
 fn damaged(take reason: LogLine) -> Unreadable {
   Unreadable { problem: :damaged, reason: json.Error { path: "", reason } }
+}
+
+pub proof fn a_text_reads_back(office: Office, desk: Desk) {
+  claim identical(decode_office(encode_office(office)), office)
+  claim identical(decode_desk(encode_desk(desk)), desk)
+}
+
+// A damaged text is refused, unless it still reads as just what was stored.
+pub proof fn a_changed_text_is_never_misread(office: Office, desk: Desk, at: Size, wrong: u8) {
+  claim if at < encode_office(office).size
+      and decode_office(encode_office(office).bytes.with_item_at(at, wrong)) returns found {
+    identical(found, office)
+  }
+
+  claim if at < encode_desk(desk).size
+      and decode_desk(encode_desk(desk).bytes.with_item_at(at, wrong)) returns found {
+    identical(found, desk)
+  }
+}
+
+pub proof fn a_cut_text_is_never_misread(office: Office, desk: Desk, size: Size) {
+  claim if decode_office(encode_office(office).bytes.first_items(size)) returns found {
+    identical(found, office)
+  }
+
+  claim if decode_desk(encode_desk(desk).bytes.first_items(size)) returns found {
+    identical(found, desk)
+  }
 }
 
 // Whether these contents are read as this state.
