@@ -31,6 +31,8 @@ series for good.
 14. An office that never leases with a series writes just the slips that it did before there were
     series.
 15. A command that says "busy" has changed nothing.
+16. An office's or a desk's protected text reads back exactly. With any one byte changed, or cut
+    short, it's refused or still reads back exactly.
 
 ## Other rules
 - A lease with a series starts at the series' lowest number that hasn't been leased. That's right

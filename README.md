@@ -170,12 +170,7 @@ fn main() {
 ```
 
 Those calls open files by their paths, so in your package.stet, end the package's line with
-`trusted`, and put `may edit office.json, north.json` in the limits. The modules `codes`, `leases`,
-`offices` and `desks` need no permissions. If you use them alone, save an `Office` or a `Desk` (as
-JSON) after each change, before anyone sees the slip or the code, or gets a bag back. Don't let an
-earlier version save such a desk again, since `json.decode` there would drop its records. **Don't
-let one lease from an office that has used a series,** since it would drop the series' counts, and
-their numbers could be leased again.
+`trusted`, and put `may edit office.json, north.json` in the limits.
 
 A call that saves a file waits for its turn as long as you let it. To set a limit, pass `wait`, as
 in `claimtag.issue("north.json", wait: 10s)`. It then fails with an `io.Error` whose reason is
@@ -199,6 +194,39 @@ accepts a lease into it or changes a state in it doesn't compile.
 
 A call that can't make sense of a file fails with `claimtag.Unreadable`, whose `problem` is
 `:damaged`, `:is_office`, `:is_desk` or `:newer_version`.
+
+### In your own storage
+The modules `codes`, `leases`, `offices`, `desks` and `storage` need no permissions. `storage` gives
+an office or a desk as text that's protected as its file is, and reads that back or refuses it:
+
+```stet
+import festival/claimtag/offices { Office }
+import festival/claimtag/storage
+
+fn main() {
+  var office = Office.new()
+  granted = office.lease("49d66b04", 500)
+  stored = storage.encode_office(office)  // Store this before anyone sees the slip.
+  Console.print(granted.slip())
+
+  office = storage.decode_office(stored)  // This fails if the text has been damaged.
+  Console.print("{office.leased} are leased")  // 500
+}
+```
+
+`encode_desk` and `decode_desk` do the same for a `Desk`. Store the text after each change, before
+anyone sees the slip or the code, or gets a bag back. Keep it exactly, down to its last newline. A
+refusal is a `storage.Unreadable`, with the same `problem` as for a file. Don't decode a state file
+that's in use this way, since the copy would hand out its numbers again.
+
+Plain JSON, from `json.encode`, still works as it did, but **plain JSON isn't protected, and damage
+to it can repeat codes or hand a bag back twice.** `decode_office` and `decode_desk` read it too, so
+you can switch at any time. They refuse a name in it that they don't know, but can't tell that a
+number has changed. An earlier version can't read the protected text.
+
+Don't let an earlier version save a desk's plain JSON again, since `json.decode` there would drop
+its records. **Don't let one lease from an office that has used a series,** since it would drop the
+series' counts, and their numbers could be leased again.
 
 ## What's proved, and what's tested
 ### Proved
@@ -238,13 +266,13 @@ An office or a desk in memory:
 - `held` lists exactly the held codes, each once. Each of the three counts is exact, and they add up
   to the number of codes that the desk has issued.
 
-What a file holds:
-- An office or a desk, with its records, reads back exactly as it was saved, with a checksum or
-  without one.
-- A file that was saved with a checksum, and has any one byte changed or is cut short anywhere, is
-  refused or reads back exactly as it was saved.
-- A sound office's or desk's file is never refused as damaged, even where the other kind is wanted.
-  Which problem it's given then, and the words of the message, are only tested.
+What a file or a protected text holds:
+- An office or a desk, with its records, reads back exactly from its protected text, and from its
+  file, with a checksum or without one.
+- A protected text, or a file that was saved with a checksum, that has any one byte changed or is
+  cut short anywhere, is refused or reads back exactly as it was saved.
+- A file that holds a sound office or desk is never given the problem `:damaged`, even where the
+  other kind is wanted. Which problem it gets then, and what a newer version's gets, is only tested.
 
 Files, when a call succeeds:
 - `issue` gives a code that was unused in the desk that it read, and saves the desk with that code
@@ -260,6 +288,8 @@ Files, when a call succeeds:
   given.
 - `issue`, `lease` and `new-desk` print no code, slip or id but the one that was saved. `collect`,
   `void` and `reopen` print nothing but the code and the state that was saved.
+
+Every command limits its wait for a turn to 10 seconds. What happens at that limit is only tested.
 
 ### Where the proofs stop
 - They assume one office, and one live copy of each office and desk, in a file or in memory.
@@ -280,6 +310,9 @@ Files, when a call succeeds:
   kills, power cuts and failing disks. Under the same faults, `new-office` and `new-desk` never
   replace a file or leave half of one. The faults are simulated, and the built command is also raced
   on a real disk.
+- A command that says "busy" has changed nothing, and one whose turn has come isn't cut short.
+- Wherever the disk fails, `collect`, `void` and `reopen` succeed or say "may have been saved".
+- Plain JSON that a program has stored is read, unless it has an unknown name.
 - Other damage is refused too, such as a byte that's added or lost, or an edit by hand. It has about
   one chance in four billion of matching the checksum.
 - No code or block comes out twice when a file is linked or moved between commands.

@@ -18,7 +18,7 @@ import ./codes { Mistake, Serial, Series, is_code, serial_of }
 import ./desks { CodeState, Counts, Desk, WrongState, was_marked }
 import ./leases { BlockSize, DeskId, Lease }
 import ./offices { Office, is_in_series, was_leased }
-import ./seals { unseal }
+import ./seals
 import ./storage { Problem, encode, stands_for }
 
 // A file is only ever written by `change`, or by a call that can't replace one.
@@ -360,7 +360,7 @@ pub proof fn a_saved_state_reads_back(path: Path, office: Office, desk: Desk) {
   claim identical(decode<Desk>(path, encode(desk)), desk)
 
   maps_go_by_entries()
-  a_desk_is_read_exactly(path, encode(desk), desk)
+  storage.a_desk_is_read_exactly(encode(desk), desk)
 }
 
 // Earlier versions saved a state as one line of JSON, with no checksum.
@@ -371,7 +371,7 @@ pub proof fn an_old_file_reads_back(path: Path, office: Office, desk: Desk) {
   seals.one_line_has_no_seal(concat([json.encode(office), "\n"]))
   seals.one_line_has_no_seal(concat([json.encode(desk), "\n"]))
   prove stands_for(concat([json.encode(office), "\n"]), office)
-  a_desk_is_read_exactly(path, concat([json.encode(desk), "\n"]), desk)
+  storage.a_desk_is_read_exactly(concat([json.encode(desk), "\n"]), desk)
 }
 
 // A damaged file is refused, unless it still reads as just what was saved.
@@ -392,17 +392,7 @@ pub proof fn a_changed_byte_is_never_misread(
     identical(found, desk)
   }
 
-  maps_go_by_entries()
-  if at < encode(office).size and wrong != encode(office)[at] {
-    seals.a_changed_byte_breaks_the_seal(json.encode(office), at, wrong)
-  }
-
-  if at < encode(desk).size and wrong != encode(desk)[at] {
-    seals.a_changed_byte_breaks_the_seal(json.encode(desk), at, wrong)
-  } else if at < encode(desk).size {
-    prove encode(desk).with_item_at(at, wrong) == encode(desk)
-    a_desk_is_read_exactly(path, encode(desk).with_item_at(at, wrong), desk)
-  }
+  storage.a_change_is_never_misread(office, desk, at, wrong)
 }
 
 pub proof fn a_cut_file_is_never_misread(path: Path, office: Office, desk: Desk, size: Size) {
@@ -414,48 +404,7 @@ pub proof fn a_cut_file_is_never_misread(path: Path, office: Office, desk: Desk,
     identical(found, desk)
   }
 
-  maps_go_by_entries()
-  if size < seals.opening.size {
-    too_little_is_left(size)
-    prove encode(office).first_items(size) == seals.opening.bytes[..size]
-    prove encode(desk).first_items(size) == seals.opening.bytes[..size]
-  } else {
-    if size < encode(office).size { seals.a_cut_breaks_the_seal(json.encode(office), size) }
-    if size < encode(desk).size {
-      seals.a_cut_breaks_the_seal(json.encode(desk), size)
-    } else {
-      prove encode(desk).first_items(size) == encode(desk)
-      a_desk_is_read_exactly(path, encode(desk).first_items(size), desk)
-    }
-  }
-}
-
-proof fn a_desk_is_read_exactly(path: Path, contents: [u8], desk: Desk) {
-  require stands_for(contents, desk)
-
-  claim identical(decode<Desk>(path, contents), desk)
-
-  // A desk's sets are read into new hash tables, which no code can tell from the old ones.
-  maps_go_by_entries()
-  spec text = unseal(contents) else []
-  a_copy_is_identical(json.decode_saved<Desk>(text), desk)
-}
-
-proof fn a_copy_is_identical(found: Desk, desk: Desk) {
-  require json.is_copy(found, desk)
-
-  claim identical(found, desk)
-
-  maps_go_by_entries()
-}
-
-// A file that's cut inside its opening seems to have no seal, but it isn't JSON either.
-proof fn too_little_is_left(size: Size) {
-  require size < seals.opening.size
-
-  spec left = seals.opening.bytes[..size]
-  claim json.decode_saved<Office>(left) fails json.Error { .. }
-  claim json.decode_saved<Desk>(left) fails json.Error { .. }
+  storage.a_cut_is_never_misread(office, desk, size)
 }
 
 // Whether this file was created, with the state that was last encoded.

@@ -1,4 +1,5 @@
-// Turns an office or a desk into what's saved, and reads that back, or says why it can't.
+// Gives an office or a desk as text with a checksum, and reads that back, or says why it can't. The
+// text is what a state's file holds, and a program may keep it anywhere else.
 
 pub module
 
@@ -14,13 +15,33 @@ pub type Problem = damaged | is_office | is_desk | newer_version
 
 pub data Unreadable { problem: Problem, reason: json.Error }
 
-pub fn encode_office(office: Office) -> Text { json.encode(office) }
+Unreadable is Shown {
+  fn text(self) -> LogLine {
+    match @problem {
+      :damaged => "the stored text is damaged: {@reason}"
+      :is_office => "the stored text is of the wrong kind: it's an office's"
+      :is_desk => "the stored text is of the wrong kind: it's a desk's"
+      :newer_version => "the stored text has an unknown name, so a newer version may have saved it"
+    }
+  }
+}
 
-pub fn encode_desk(desk: Desk) -> Text { json.encode(desk) }
+// Store the text exactly, since even a change to its spaces or line endings counts as damage.
+pub fn encode_office(office: Office) -> Text { encode_text(office) }
 
-pub fn decode_office(stored: [u8]) -> Office fails json.Error { json.decode<Office>(stored) }
+pub fn encode_desk(desk: Desk) -> Text { encode_text(desk) }
 
-pub fn decode_desk(stored: [u8]) -> Desk fails json.Error { json.decode<Desk>(stored) }
+// Reads what `encode_office` gave, or an office's plain JSON. That has no checksum, so damage to it
+// is noticed only if it leaves an unknown name or an impossible state.
+pub fn decode_office(stored: [u8]) -> Office fails Unreadable { decode<Office>(stored) }
+
+pub fn decode_desk(stored: [u8]) -> Desk fails Unreadable { decode<Desk>(stored) }
+
+fn encode_text<State: Json>(state: State) -> Text {
+  claim result.bytes == encode(state) and stands_for(result.bytes, state)
+
+  encode(state).into_text() else panic("JSON and its seal are both text")
+}
 
 internal fn encode<State: Json>(state: State) -> List<u8> {
   claim stands_for(result, state)
@@ -65,6 +86,9 @@ fn damaged(take reason: LogLine) -> Unreadable {
 pub proof fn a_text_reads_back(office: Office, desk: Desk) {
   claim identical(decode_office(encode_office(office)), office)
   claim identical(decode_desk(encode_desk(desk)), desk)
+
+  maps_go_by_entries()
+  a_desk_is_read_exactly(encode_desk(desk), desk)
 }
 
 // A damaged text is refused, unless it still reads as just what was stored.
@@ -78,6 +102,8 @@ pub proof fn a_changed_text_is_never_misread(office: Office, desk: Desk, at: Siz
       and decode_desk(encode_desk(desk).bytes.with_item_at(at, wrong)) returns found {
     identical(found, desk)
   }
+
+  a_change_is_never_misread(office, desk, at, wrong)
 }
 
 pub proof fn a_cut_text_is_never_misread(office: Office, desk: Desk, size: Size) {
@@ -88,6 +114,84 @@ pub proof fn a_cut_text_is_never_misread(office: Office, desk: Desk, size: Size)
   claim if decode_desk(encode_desk(desk).bytes.first_items(size)) returns found {
     identical(found, desk)
   }
+
+  a_cut_is_never_misread(office, desk, size)
+}
+
+// This and the next are about the bytes, which a text and a file have in common.
+internal proof fn a_change_is_never_misread(office: Office, desk: Desk, at: Size, wrong: u8) {
+  claim if at < encode(office).size
+      and decode<Office>(encode(office).with_item_at(at, wrong)) returns found {
+    identical(found, office)
+  }
+
+  claim if at < encode(desk).size
+      and decode<Desk>(encode(desk).with_item_at(at, wrong)) returns found {
+    identical(found, desk)
+  }
+
+  maps_go_by_entries()
+  if at < encode(office).size and wrong != encode(office)[at] {
+    seals.a_changed_byte_breaks_the_seal(json.encode(office), at, wrong)
+  }
+
+  if at < encode(desk).size and wrong != encode(desk)[at] {
+    seals.a_changed_byte_breaks_the_seal(json.encode(desk), at, wrong)
+  } else if at < encode(desk).size {
+    prove encode(desk).with_item_at(at, wrong) == encode(desk)
+    a_desk_is_read_exactly(encode(desk).with_item_at(at, wrong), desk)
+  }
+}
+
+internal proof fn a_cut_is_never_misread(office: Office, desk: Desk, size: Size) {
+  claim if decode<Office>(encode(office).first_items(size)) returns found {
+    identical(found, office)
+  }
+
+  claim if decode<Desk>(encode(desk).first_items(size)) returns found { identical(found, desk) }
+
+  maps_go_by_entries()
+  if size < seals.opening.size {
+    too_little_is_left(size)
+    prove encode(office).first_items(size) == seals.opening.bytes[..size]
+    prove encode(desk).first_items(size) == seals.opening.bytes[..size]
+  } else {
+    if size < encode(office).size { seals.a_cut_breaks_the_seal(json.encode(office), size) }
+    if size < encode(desk).size {
+      seals.a_cut_breaks_the_seal(json.encode(desk), size)
+    } else {
+      prove encode(desk).first_items(size) == encode(desk)
+      a_desk_is_read_exactly(encode(desk).first_items(size), desk)
+    }
+  }
+}
+
+internal proof fn a_desk_is_read_exactly(contents: [u8], desk: Desk) {
+  require stands_for(contents, desk)
+
+  claim identical(decode<Desk>(contents), desk)
+
+  // A desk's sets are read into new hash tables, which no code can tell from the old ones.
+  maps_go_by_entries()
+  spec text = unseal(contents) else []
+  a_copy_is_identical(json.decode_saved<Desk>(text), desk)
+}
+
+proof fn a_copy_is_identical(found: Desk, desk: Desk) {
+  require json.is_copy(found, desk)
+
+  claim identical(found, desk)
+
+  maps_go_by_entries()
+}
+
+// A file that's cut inside its opening seems to have no seal, but it isn't JSON either.
+proof fn too_little_is_left(size: Size) {
+  require size < seals.opening.size
+
+  spec left = seals.opening.bytes[..size]
+  claim json.decode_saved<Office>(left) fails json.Error { .. }
+  claim json.decode_saved<Desk>(left) fails json.Error { .. }
 }
 
 // Whether these contents are read as this state.

@@ -3,8 +3,31 @@
 set -eu
 
 stet new . tool empty > log
-# This ends by asking for the package to be trusted, which the next line does.
+# This ends by asking for the package to be trusted, which only its files need.
 stet add "$(dirname "$0")/.." festival/claimtag > log 2>&1 || grep -q 'NOT TRUSTED' log
+
+# With no permissions at all, it can keep an office and a desk as protected text.
+cat > src/main.stet <<'END'
+import festival/claimtag/desks { Desk }
+import festival/claimtag/offices { Office }
+import festival/claimtag/storage
+
+fn main() {
+  var office = Office.new(), desk = Desk.new("0000000a")
+  desk.accept(office.lease(desk.id, 500))
+  stored = storage.encode_office(office)
+  Console.print("{storage.decode_office(stored).leased}")
+  Console.print("{storage.decode_desk(storage.encode_desk(desk)).codes_left()}")
+  _ = storage.decode_office(stored.replace(":500", ":100")) catch e { Console.print("{e}") }
+}
+END
+stet run > output 2> log || { cat log; exit 1; }
+diff - output <<END
+500
+500
+the stored text is damaged: it doesn't match its checksum
+END
+
 sed -e '/^package festival/s/$/ trusted/' -e 's/may run nothing/may edit north.json, office.json/' \
   package.stet > edited
 mv edited package.stet
