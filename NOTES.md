@@ -1,12 +1,10 @@
 # Notes
 
 ## Open questions
-**What should a lease do when its place is already taken?** A lease without a series and one with a
-series draw on the same numbers. The places that the series ticket gives them can overlap: series
-`2` starts at 0, and leases without a series run on into `3`. Rules 1 and 2 come first, so for just
-those leases, the block moves up to the first free place, as the first two of the other rules say.
-Refusing would be safe too, but one lease from series `2` would then stop every lease without a
-series for good.
+**On a disk with no locks, may a busy command still mention removing the hidden file?** Its own
+message doesn't. But there Stet's runtime adds a line that says to remove it "if a save was cut
+short", and we found no way to turn that off. After a crash on such a disk it's the only cure, so
+README.md says when it's safe.
 
 ## Rules that must always hold
 1. No code is issued twice, by one desk or by two, whatever crashes, restarts or runs at once.

@@ -83,7 +83,7 @@ warning. The limits that were settled after the first review aren't listed again
    the same way after about 130,000 numbers. NOTES.md's open question is about the same clash.
 5. **A `collect` that fails may have been saved.** After a late disk error it exits with 3, and a
    second try says "already collected", though the bag is still on the shelf. The attendant can't
-   tell that from a bag that has gone.
+   tell that from a bag that has gone. Since the review, the message warns of this.
 6. **An earlier version's desk counts all that it issued as held,** so `collect` succeeds once for a
    bag that went before the upgrade.
 
@@ -105,7 +105,8 @@ None found. The first item below comes closest. Like moving a file that's in use
 settled as a limit, it takes outside interference in the instant of a save.
 
 ### For the owner to decide
-Each of these was seen, and neither README.md nor NOTES.md warns of it.
+Each of these was seen, and neither README.md nor NOTES.md warned of it. Since the review, README.md
+warns of 1, a command gives up after 10 seconds for 2, and there's a protected text for 3.
 1. **Removing the hidden lock file while commands run can empty a desk's file, or repeat a code.**
    It's `.NAME.….saving~`, beside the state file, so a cleanup of `*~` files can meet it. With four
    loops of `issue`, and that file removed every 5 ms, 9 of 10 desks ended at 0 bytes, about once in
