@@ -173,6 +173,8 @@ fn first_fit(usage: Usage, from: SerialCount, size: BlockSize) -> Serial fails T
 
   var first = from, largest = 0
   for at, used in usage {
+    // `first` is past all that the earlier series have leased, and the block fits nowhere before
+    // it.
     invariant from <= first <= serial_count and 0 <= largest <= serial_count
     invariant every i in 0..at { usage[i] == 0 or i * series_size + usage[i] <= first }
     invariant every place in from..first { not fits(usage, place, size) }
