@@ -105,8 +105,8 @@ None found. The first item below comes closest. Like moving a file that's in use
 settled as a limit, it takes outside interference in the instant of a save.
 
 ### For the owner to decide
-Each of these was seen, and neither README.md nor NOTES.md warned of it. Since the review, README.md
-warns of 1, a command gives up after 10 seconds for 2, and there's a protected text for 3.
+Each of these was seen, and neither README.md nor NOTES.md warned of it. Since the review, 1 has a
+warning in README.md, a command gives up after 10 seconds for 2, and there's a protected text for 3.
 1. **Removing the hidden lock file while commands run can empty a desk's file, or repeat a code.**
    It's `.NAME.….saving~`, beside the state file, so a cleanup of `*~` files can meet it. With four
    loops of `issue`, and that file removed every 5 ms, 9 of 10 desks ended at 0 bytes, about once in
