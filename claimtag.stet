@@ -21,6 +21,8 @@ import ./offices { Office, is_in_series, was_leased }
 import ./seals
 import ./storage { Problem, encode, stands_for }
 
+part saving, views, proofs/files
+
 // A file is only ever written by `change`, or by a call that can't replace one.
 claim never uses files except [files.read, change, io.save_new]
 
@@ -235,195 +237,6 @@ fn mark(desk_path: Path, code: Str, to: CodeState, wait: Duration) -> Text {
   change(desk_path, wait, (edit desk: Desk) => desk.mark(code, to))
 }
 
-// A desk as it was when its file was read, for looking only. It mustn't give out its Desk, even as
-// JSON, since a code that came from that copy wouldn't be saved, and would come out again.
-pub type DeskView { pub readonly id: DeskId, desk: Desk }
-
-pub fn read_desk(path: Path) -> DeskView fails Unreadable | io.Error uses files.read {
-  claim if succeeds {
-    last io.read(path) returned saved
-      and stands_for(saved, result.desk)
-      and result.id == result.desk.id
-  }
-
-  desk = decode<Desk>(path, io.read(path))
-  DeskView { id: desk.id, desk }
-}
-
-pub fn DeskView.codes_left(self) -> Int { @desk.codes_left() }
-
-// Like `codes.verify`, but also rejects a code that this desk hasn't issued.
-pub fn DeskView.verify(self, code: Str) -> Serial fails Mistake | desks.Refusal {
-  @desk.verify(code)
-}
-
-// Returns a code's state. It rejects what `verify` does.
-pub fn DeskView.state(self, code: Str) -> CodeState fails Mistake | desks.Refusal {
-  @desk.state(code)
-}
-
-// Returns the held codes, in the order that they were issued.
-pub fn DeskView.held(self) -> List<Text> { @desk.held() }
-
-pub fn DeskView.counts(self) -> Counts { @desk.counts() }
-
-pub fn DeskView.has_issued(self, serial: Int) -> Bool { @desk.has_issued(serial) }
-
-// Whether a number is in one of this desk's blocks.
-pub fn DeskView.holds(self, serial: Int) -> Bool { @desk.holds(serial) }
-
-// Whether a change to a desk that failed with this error failed in saving, and not because the file
-// is busy, missing, unreadable or hard-linked.
-pub fn is_failed_save(desk_path: Path, failure: io.Error) -> Bool uses files {
-  if failure.reason is :busy { return false }
-
-  // Any error after the file was replaced has this reason, and the disk may now fail reads too.
-  if failure.reason is :other { return true }
-
-  // In a folder that can't be written, an update fails before it has looked at the file. So look
-  // now, and if the disk won't say, take the file to be sound.
-  is_changeable_desk(desk_path) catch e {
-    e is io.Error(error) and error.reason is not (:missing | :not_folder | :invalid | :denied)
-  }
-}
-
-fn is_changeable_desk(path: Path) -> Bool {
-  if io.stat(path)?.kind != :file { return false }  // Reading a pipe or a device may never end.
-  _ = read_desk(path)
-  refuse_hard_links(path)
-  true
-}
-
-// Applies `action` to the saved state, and returns its result once the new state is on disk.
-fn change<State: Json + Owned + Copy + Equal, Result: Owned, E>(
-  path: Path,
-  wait: Duration,
-  action: pure fn(edit State) -> Result fails E,
-) -> Result {
-  // It decodes only what it has just read, and writes only what it has just encoded.
-  claim before decode<State>(_, saved) { last Fs.read returned :ok(found) and found == saved }
-  claim before Disk.write_at(_, _, written) {
-    last encode<State> returned contents and written == contents
-  }
-
-  claim if succeeds { was_updated<State>(path) }
-
-  var outcome: Result? = none
-  io.update(path, wait: wait, contents => {
-    // A missing file is never taken for a new one, which would start from the beginning.
-    saved = contents else fail io.error(path, :missing)
-    was = decode<State>(path, saved)
-    refuse_hard_links(path)
-    var state = copy was
-    outcome = action(edit state)
-    updated = encode(state)
-
-    // A file with no seal is left as it is until its state changes.
-    prove are_equal(was, state) == (state == was)
-    if state == was { copy saved } else { updated }
-  })
-
-  outcome else panic("a successful update has called its closure")
-}
-
-// A save replaces the file under just one name. Any other would keep the old state, and hand out
-// the same numbers again.
-fn refuse_hard_links(path: Path) {
-  metadata = file_details.metadata(path, follow: true) else fail io.error(path, :missing)
-  if metadata.links > 1 { fail HardLinked { file: path.display() } }
-}
-
-fn decode<State: Json + Owned>(path: Path, saved: [u8]) -> State {
-  claim if succeeds { stands_for(saved, result) }
-
-  storage.decode<State>(saved) catch e {
-    fail Unreadable { file: path.display(), reason: e.reason, problem: e.problem }
-  }
-}
-
-// Whichever kind it's read as, and whether it has a checksum or not.
-pub proof fn a_sound_file_is_never_called_damaged(
-  path: Path,
-  contents: [u8],
-  office: Office,
-  desk: Desk,
-) {
-  require stands_for(contents, office) or stands_for(contents, desk)
-
-  claim not (decode<Office>(path, contents) fails Unreadable { problem: :damaged, .. })
-  claim not (decode<Desk>(path, contents) fails Unreadable { problem: :damaged, .. })
-}
-
-// A restart changes nothing, so the rule in proved.stet holds across restarts too.
-pub proof fn a_saved_state_reads_back(path: Path, office: Office, desk: Desk) {
-  claim identical(decode<Office>(path, encode(office)), office)
-  claim identical(decode<Desk>(path, encode(desk)), desk)
-
-  maps_go_by_entries()
-  storage.a_desk_is_read_exactly(encode(desk), desk)
-}
-
-// Earlier versions saved a state as one line of JSON, with no checksum.
-pub proof fn an_old_file_reads_back(path: Path, office: Office, desk: Desk) {
-  claim identical(decode<Office>(path, concat([json.encode(office), "\n"])), office)
-  claim identical(decode<Desk>(path, concat([json.encode(desk), "\n"])), desk)
-
-  seals.one_line_has_no_seal(concat([json.encode(office), "\n"]))
-  seals.one_line_has_no_seal(concat([json.encode(desk), "\n"]))
-  prove stands_for(concat([json.encode(office), "\n"]), office)
-  storage.a_desk_is_read_exactly(concat([json.encode(desk), "\n"]), desk)
-}
-
-// A damaged file is refused, unless it still reads as just what was saved.
-pub proof fn a_changed_byte_is_never_misread(
-  path: Path,
-  office: Office,
-  desk: Desk,
-  at: Size,
-  wrong: u8,
-) {
-  claim if at < encode(office).size
-      and decode<Office>(path, encode(office).with_item_at(at, wrong)) returns found {
-    identical(found, office)
-  }
-
-  claim if at < encode(desk).size
-      and decode<Desk>(path, encode(desk).with_item_at(at, wrong)) returns found {
-    identical(found, desk)
-  }
-
-  storage.a_change_is_never_misread(office, desk, at, wrong)
-}
-
-pub proof fn a_cut_file_is_never_misread(path: Path, office: Office, desk: Desk, size: Size) {
-  claim if decode<Office>(path, encode(office).first_items(size)) returns found {
-    identical(found, office)
-  }
-
-  claim if decode<Desk>(path, encode(desk).first_items(size)) returns found {
-    identical(found, desk)
-  }
-
-  storage.a_cut_is_never_misread(office, desk, size)
-}
-
-// Whether this file was created, with the state that was last encoded.
-spec fn was_created<State: Json>(path: Path) -> Bool {
-  last encode<State> returned contents and last io.save_new(path, contents) returned _
-}
-
-// Whether there was just one update, which was of this file, and succeeded. The state that was last
-// decoded is one that it read from the disk, and the one that was last encoded is what it left
-// there. So a claim about those two states is a claim about the file.
-spec fn was_updated<State: Json + Owned + Copy + Equal>(path: Path) -> Bool {
-  io.update.calls.size <= 1
-    and io.update(path) returned _
-    and last decode<State>(_, saved) returned _
-    and (any Fs.read returned :ok(found) { found == saved })
-    and last encode<State>(state) returned contents
-    and (was_written(contents) or was_kept(state, contents))
-}
-
 // Whether the desk that was read had this code in one of the states `from`, and the one that was
 // saved differs from it only by having the code in the state `to`.
 spec fn was_changed(code: Str, from: [CodeState], to: CodeState) -> Bool {
@@ -432,25 +245,4 @@ spec fn was_changed(code: Str, from: [CodeState], to: CodeState) -> Bool {
     and was.state_of_code(code) is some(state)
     and from.has(state)
     and was_marked(was, now, code, to)
-}
-
-spec fn was_written(contents: [u8]) -> Bool {
-  last Disk.write_at(_, 0, written) returned :done
-    and written == contents
-    and last Disk.publish returned :done
-}
-
-// An update that leaves the state as it was, as for a repeated slip, doesn't replace the file. The
-// file then has those very contents, or stands for an equal state, whose sets may be in another
-// order.
-spec fn was_kept<State: Json + Owned + Copy + Equal>(state: State, contents: [u8]) -> Bool {
-  last Fs.read returned :ok(found)
-    and (found == contents
-      or (last decode<State>(_, saved) returned was and found == saved and are_equal(was, state)))
-}
-
-// This is opaque, since the proof of `change` reaches its limit if it compares offices by parts.
-spec fn are_equal<State: Equal>(a: State, b: State) -> Bool {
-  opaque
-  a == b
 }
