@@ -136,3 +136,18 @@ test "each form of a stored office gets the one verdict that's true of it" (offi
 test "each form of a stored desk gets the one verdict that's true of it" (plan: DeskPlan) {
   expect_right_verdicts<Desk, Office>(plan.desk(), "a desk's")
 }
+
+// The reader words these from the types' fields, so renaming a field can change them.
+test "the refusal of an impossible state names what's at fault" {
+  block = `{"block":{"first":0,"size":5},"issued":1}`
+  (holdings, fault) = each(
+    ("[{block.replace(":1", ":6")}]", `"holdings[0]": breaks a rule on "block" and "issued"`),
+    ("[{block},{block}]", `breaks a rule on "holdings"`),
+    ("[{block}],\"voided\":[1]", `breaks a rule on "holdings", "collected" and "voided"`),
+  )
+
+  expect decode_desk("\{\"id\":\"49d66b04\",\"holdings\":{holdings}}") fails e
+    and "{e}" == "the stored text is damaged: {fault}"
+  expect decode_office("\{\"leased\":5,\"usage\":[4{",0".repeat(18)}]}") fails e
+    and "{e}" == `the stored text is damaged: breaks a rule on "leased" and "usage"`
+}
