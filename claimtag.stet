@@ -1,4 +1,4 @@
-// Keeps the office and each desk in a file. Changes to one file take turns, even across processes,
+// Keeps the office and each desk in a file. Updates of one file take turns, even across processes,
 // and each is on disk before its result is returned. So a crash can waste numbers, but can't repeat
 // them.
 //
@@ -23,8 +23,8 @@ import ./storage { Problem, encode, stands_for }
 
 part saving, views, proofs/files
 
-// A file is only ever written by `change`, or by a call that can't replace one.
-claim never uses files except [files.read, change, io.save_new]
+// A file is only ever written by `update_file`, or by a call that can't replace one.
+claim never uses files except [files.read, update_file, io.save_new]
 
 // The file is damaged, holds the other kind of state, or may be from a newer version.
 pub data Unreadable { file: Text, reason: json.Error, problem: Problem = :damaged }
@@ -40,7 +40,7 @@ Unreadable is Shown {
   }
 }
 
-// The file has more than one name, so it can't be changed until all but one are removed.
+// The file has more than one name, so it can't be updated until all but one are removed.
 pub data HardLinked { file: Text }
 
 HardLinked is Shown {
@@ -80,12 +80,12 @@ pub fn lease(office_path: Path, desk: DeskId, size: BlockSize, wait: Duration = 
       and (was.has_used_series() or result.block.first == was.leased)
   }
 
-  granted = change(office_path, wait, (edit office: Office) => office.lease(desk, size))
+  granted = update_file(office_path, wait, (edit office: Office) => office.lease(desk, size))
 
   // `was_updated` is too long a search here unless it's taken in parts.
   prove io.update.calls.size <= 1 and io.update(office_path) returned _
-  prove last decode<Office>(_, saved) returned _
-    and (any Fs.read returned :ok(found) { found == saved })
+  prove last decode<Office>(_, stored) returned _
+    and (any Fs.read returned :ok(found) { found == stored })
   prove last encode<Office>(state) returned contents
     and (was_written(contents) or was_kept(state, contents))
   granted
@@ -114,7 +114,11 @@ pub fn lease_in_series(
 
   claim if succeeds { is_in_series(result.block, series) }
 
-  change(office_path, wait, (edit office: Office) => office.lease_in_series(desk, size, series))
+  update_file(
+    office_path,
+    wait,
+    (edit office: Office) => office.lease_in_series(desk, size, series),
+  )
 }
 
 // Fails if the file exists. The id is random, and not a name that someone chooses, so that a desk
@@ -151,7 +155,7 @@ pub fn accept(desk_path: Path, granted: Lease, wait: Duration = forever)
       }
   }
 
-  _ = change(desk_path, wait, (edit desk: Desk) => desk.accept(granted))
+  _ = update_file(desk_path, wait, (edit desk: Desk) => desk.accept(granted))
 }
 
 pub fn issue(desk_path: Path, wait: Duration = forever) -> Text
@@ -175,24 +179,24 @@ pub fn issue(desk_path: Path, wait: Duration = forever) -> Text
       }
   }
 
-  code = change(desk_path, wait, (edit desk: Desk) => desk.issue())
+  code = update_file(desk_path, wait, (edit desk: Desk) => desk.issue())
 
   // As in `lease`, this takes `was_updated` in parts.
   prove io.update.calls.size <= 1 and io.update(desk_path) returned _
-  prove last decode<Desk>(_, saved) returned _
-    and (any Fs.read returned :ok(found) { found == saved })
+  prove last decode<Desk>(_, stored) returned _
+    and (any Fs.read returned :ok(found) { found == stored })
   prove last encode<Desk>(state) returned contents
     and (was_written(contents) or was_kept(state, contents))
   code
 }
 
 // Hands a bag back: a held code becomes collected. Like `void` and `reopen`, it returns the code in
-// capitals, once the change is on disk.
+// capitals, once its new state is on disk.
 pub fn collect(desk_path: Path, code: Str, wait: Duration = forever) -> Text
     fails Unreadable | HardLinked | Mistake | desks.Refusal | WrongState | io.Error
     uses Clock, Log, Random, Timer, files {
   claim if succeeds {
-    was_updated<Desk>(desk_path) and was_changed(code, [:held], :collected)
+    was_updated<Desk>(desk_path) and was_mark_saved(code, [:held], :collected)
   }
 
   claim if succeeds { result == codes.encode(serial_of(code.bytes)) }
@@ -205,7 +209,7 @@ pub fn void(desk_path: Path, code: Str, wait: Duration = forever) -> Text
     fails Unreadable | HardLinked | Mistake | desks.Refusal | WrongState | io.Error
     uses Clock, Log, Random, Timer, files {
   claim if succeeds {
-    was_updated<Desk>(desk_path) and was_changed(code, [:held], :void)
+    was_updated<Desk>(desk_path) and was_mark_saved(code, [:held], :void)
   }
 
   claim if succeeds { result == codes.encode(serial_of(code.bytes)) }
@@ -218,7 +222,7 @@ pub fn reopen(desk_path: Path, code: Str, wait: Duration = forever) -> Text
     fails Unreadable | HardLinked | Mistake | desks.Refusal | WrongState | io.Error
     uses Clock, Log, Random, Timer, files {
   claim if succeeds {
-    was_updated<Desk>(desk_path) and was_changed(code, [:collected, :void], :held)
+    was_updated<Desk>(desk_path) and was_mark_saved(code, [:collected, :void], :held)
   }
 
   claim if succeeds { result == codes.encode(serial_of(code.bytes)) }
@@ -229,17 +233,17 @@ pub fn reopen(desk_path: Path, code: Str, wait: Duration = forever) -> Text
 fn mark(desk_path: Path, code: Str, to: CodeState, wait: Duration) -> Text {
   claim if succeeds { was_updated<Desk>(desk_path) }
   claim if succeeds {
-    was_changed(code, if to == :held { [:collected, :void] } else { [:held] }, to)
+    was_mark_saved(code, if to == :held { [:collected, :void] } else { [:held] }, to)
   }
 
   claim if succeeds { result == codes.encode(serial_of(code.bytes)) }
 
-  change(desk_path, wait, (edit desk: Desk) => desk.mark(code, to))
+  update_file(desk_path, wait, (edit desk: Desk) => desk.mark(code, to))
 }
 
 // Whether the desk that was read had this code in one of the states `from`, and the one that was
 // saved differs from it only by having the code in the state `to`.
-spec fn was_changed(code: Str, from: [CodeState], to: CodeState) -> Bool {
+spec fn was_mark_saved(code: Str, from: [CodeState], to: CodeState) -> Bool {
   last decode<Desk> returned was
     and last encode<Desk>(now) returned _
     and was.state_of_code(code) is some(state)

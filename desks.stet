@@ -1,5 +1,10 @@
-// A desk holds the blocks that were leased to it, and issues each of their numbers once. It also
-// records which of its codes have been collected or voided.
+// A desk keeps the blocks that were leased to it, and issues each of their numbers once. It also
+// records which of its codes are collected or void. To mark a code is to give it a new state, by
+// `collect`, `void` or `reopen`.
+//
+// "Held" is only about bags. Three names that blur this have to stay, since they're public, or in
+// saved files and in the messages about them: `holds` and `holdings` are about a desk's blocks, and
+// `voided` has the numbers whose state is `void`.
 
 pub module
 
@@ -9,8 +14,8 @@ import json { Json }
 import ./codes { Mistake, Serial, is_code, serial_of }
 import ./leases { Block, DeskId, Lease }
 
-// The first `issued` numbers of the block have been used.
-data Holding { block: Block, issued: Size } where issued <= block.size
+// A block that a desk has accepted. Its first `issued` numbers have been used.
+data Allotment { block: Block, issued: Size } where issued <= block.size
 
 // What has become of a code that a desk issued.
 pub type CodeState = held | collected | void
@@ -19,7 +24,7 @@ pub type CodeState = held | collected | void
 // since each would issue the same codes.
 pub type Desk {
   pub readonly id: DeskId,
-  holdings: List<Holding>,
+  holdings: List<Allotment>,
   // An issued number that's in neither set is held. Earlier versions saved no sets.
   collected: Set<Serial> = Set(),
   voided: Set<Serial> = Set(),
@@ -61,7 +66,7 @@ pub table Refusal | message: LogLine {
   run_out         | "this desk has no codes left, and needs another lease"
 }
 
-// The code's state doesn't allow the change.
+// The code's state doesn't allow the mark.
 pub data WrongState { state: CodeState }
 
 WrongState is Shown {
@@ -113,19 +118,19 @@ pub fn Desk.accept(edit self, lease: Lease) fails Refusal {
   }
 
   if lease.desk != @id { fail :other_desk }
-  if @holdings.any(holding => holding.block == lease.block) { return }
-  if @holdings.first_where(holding => holding.block.overlaps(lease.block)) is some(clash) {
+  if @holdings.any(allotment => allotment.block == lease.block) { return }
+  if @holdings.first_where(allotment => allotment.block.overlaps(lease.block)) is some(clash) {
     spec in_both = max(clash.block.first, lease.block.first)
     prove lease.block.has(in_both) and @holds(in_both)
     fail :overlap
   }
 
-  @holdings.push(Holding { block: lease.block, issued: 0 })
+  @holdings.push(Allotment { block: lease.block, issued: 0 })
 }
 
 // Returns the next code. Save the desk before you let anyone see it, as `claimtag.issue` does.
 pub fn Desk.issue(edit self) -> Text fails Refusal {
-  // It refuses exactly when every number that it holds has been issued.
+  // It refuses exactly when every number in its blocks has been issued.
   claim fails == every serial: Int {
     if (old self).holds(serial) { (old self).has_issued(serial) }
   }
@@ -138,7 +143,7 @@ pub fn Desk.issue(edit self) -> Text fails Refusal {
   claim every block: Block { @has_accepted(block) == (old self).has_accepted(block) }
   claim every serial: Int { @holds(serial) == (old self).holds(serial) }
 
-  // The code is valid, and its number is one that the desk holds and has never issued.
+  // The code is valid, and its number is an unused one from the desk's blocks.
   claim if succeeds {
     is_code(result.bytes)
       and @holds(serial_of(result.bytes))
@@ -159,7 +164,7 @@ pub fn Desk.issue(edit self) -> Text fails Refusal {
     }
   }
 
-  at = @holdings.find_where(holding => holding.issued < holding.block.size) else fail :run_out
+  at = @holdings.find_where(allotment => allotment.issued < allotment.block.size) else fail :run_out
   next = @holdings[at].block.first + @holdings[at].issued
   prove @holds(next) and not @has_issued(next)
   @holdings[at].issued += 1
@@ -198,12 +203,12 @@ pub fn Desk.reopen(edit self, code: Str) -> Text fails Mistake | Refusal | Wrong
 // Gives a code a new state, if the one that it's in allows that.
 internal fn Desk.mark(edit self, code: Str, to: CodeState) -> Text
     fails Mistake | Refusal | WrongState {
-  claim succeeds == ((old self).state_of_code(code) is some(from) and can_change(from, to))
+  claim succeeds == ((old self).state_of_code(code) is some(from) and can_mark(from, to))
   claim if succeeds { was_marked(old self, self, code, to) } else { identical(self, old self) }
   claim if succeeds { result == codes.encode(serial_of(code.bytes)) }
 
   state = @state(code)
-  if not can_change(state, to) { fail WrongState { state } }
+  if not can_mark(state, to) { fail WrongState { state } }
 
   serial = codes.verify(code)
   match to {
@@ -218,14 +223,14 @@ internal fn Desk.mark(edit self, code: Str, to: CodeState) -> Text
   codes.encode(serial)
 }
 
-table can_change(from: CodeState, to: CodeState) -> Bool {
+table can_mark(from: CodeState, to: CodeState) -> Bool {
   :held               | :collected or :void => true
   :collected or :void | :held               => true
   _                   | _                   => false
 }
 
-// Whether `now` is `was` with this code in this state, and nothing else changed. The holdings alone
-// decide how many codes are left, and which comes next.
+// Whether `now` is `was` with this code in this state, and nothing else changed. The allotments
+// alone decide how many codes are left, and which comes next.
 pub spec fn was_marked(was: Desk, now: Desk, code: Str, state: CodeState) -> Bool {
   now.id == was.id and now.holdings == was.holdings and every serial: Int {
     now.state_of(serial)
@@ -264,29 +269,33 @@ pub fn Desk.verify(self, code: Str) -> Serial fails Mistake | Refusal {
 }
 
 // Whether a number is in one of this desk's blocks.
-pub fn Desk.holds(self, serial: Int) -> Bool { @holdings.any(holding => holding.block.has(serial)) }
+pub fn Desk.holds(self, serial: Int) -> Bool {
+  @holdings.any(allotment => allotment.block.has(serial))
+}
 
 // Whether this very block is one of the desk's, even if it's used up.
 pub spec fn Desk.has_accepted(self, block: Block) -> Bool {
-  any holding in @holdings { holding.block == block }
+  any allotment in @holdings { allotment.block == block }
 }
 
 pub fn Desk.has_issued(self, serial: Int) -> Bool { is_issued(@holdings, serial) }
 
 // This isn't a method, since the JSON reader can't test a claim of Desk's that calls one.
-fn is_issued(holdings: [Holding], serial: Int) -> Bool {
-  holdings.any(holding => holding.block.first <= serial < holding.block.first + holding.issued)
+fn is_issued(allotments: [Allotment], serial: Int) -> Bool {
+  allotments.any(
+    allotment => allotment.block.first <= serial < allotment.block.first + allotment.issued
+  )
 }
 
 // How many of the desk's numbers haven't been issued.
 pub spec fn Desk.unused(self) -> Int {
-  @holdings.sum(holding => holding.block.size - holding.issued)
+  @holdings.sum(allotment => allotment.block.size - allotment.issued)
 }
 
 pub fn Desk.codes_left(self) -> Int {
   claim result == @unused()
 
-  left = @holdings.sum(holding => i128(holding.block.size - holding.issued))
+  left = @holdings.sum(allotment => i128(allotment.block.size - allotment.issued))
   Int.of(left) else panic("blocks that don't overlap have at most serial_count numbers")
 }
 
@@ -320,7 +329,7 @@ pub fn Desk.counts(self) -> Counts {
   proof a_set_counts_its_members(@issued_serials(), @voided)
   proof states_add_up(self, @issued_serials())
 
-  issued = @holdings.sum(holding => i128(holding.issued))
+  issued = @holdings.sum(allotment => i128(allotment.issued))
   held = Int.of(issued - @collected.size - @voided.size)
     else panic("blocks that don't overlap have at most serial_count numbers")
   Counts { held, collected: @collected.size, void: @voided.size }
@@ -339,22 +348,22 @@ fn Desk.issued_serials(self) -> List<Serial> {
   }
 
   claim result.all_distinct(serial => serial)
-  claim result.size == @holdings.sum(holding => holding.issued)
+  claim result.size == @holdings.sum(allotment => allotment.issued)
 
   var serials = List<Serial>()
-  for at, holding in @holdings {
+  for at, allotment in @holdings {
     invariant every serial in serials { is_issued(@holdings[..at], serial) }
     invariant every serial: Serial {
       if is_issued(@holdings[..at], serial) { serials.has(serial) }
     }
 
-    serials.extend(holding.issued_serials())
+    serials.extend(allotment.issued_serials())
   }
 
   serials
 }
 
-fn Holding.issued_serials(self) -> List<Serial> {
+fn Allotment.issued_serials(self) -> List<Serial> {
   claim result.size == @issued and every i in 0..@issued { result[i] == @block.first + i }
   claim every serial: Serial {
     result.has(serial) == (@block.first <= serial < @block.first + @issued)

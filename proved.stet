@@ -21,7 +21,7 @@ pub type Event =
   | reopen(desk: Size, code: Text)
 
 // A collect, a void or a reopen that succeeded, with its code's number and new state.
-pub data Change { serial: Int, to: CodeState }
+pub data Mark { serial: Int, to: CodeState }
 
 // Returns every code that any desk issues. An event that's refused doesn't stop the others.
 pub fn codes_issued(events: [Event]) -> List<Text> {
@@ -34,30 +34,26 @@ pub fn codes_issued(events: [Event]) -> List<Text> {
   run(events).issued
 }
 
-// Returns every change of state at any desk, in order.
-pub fn changes_made(events: [Event]) -> List<Change> {
+// Returns every mark that's made at any desk, in order.
+pub fn marks_made(events: [Event]) -> List<Mark> {
   // Once a code is collected or void, it's neither collected nor voided until it's been reopened.
   claim closes_once(result)
 
-  run(events).changes
+  run(events).marks
 }
 
-spec fn closes_once(changes: [Change]) -> Bool {
-  every j in 0..changes.size {
+spec fn closes_once(marks: [Mark]) -> Bool {
+  every j in 0..marks.size {
     every i in 0..j {
-      if changes[i].serial == changes[j].serial
-          and changes[i].to != :held
-          and changes[j].to != :held {
-        any k in i + 1..j {
-          changes[k].serial == changes[i].serial and changes[k].to == :held
-        }
+      if marks[i].serial == marks[j].serial and marks[i].to != :held and marks[j].to != :held {
+        any k in i + 1..j { marks[k].serial == marks[i].serial and marks[k].to == :held }
       }
     }
   }
 }
 
 fn run(events: [Event]) -> Festival {
-  var festival = Festival { office: Office.new(), leases: [], desks: [], issued: [], changes: [] }
+  var festival = Festival { office: Office.new(), leases: [], desks: [], issued: [], marks: [] }
   for event in events {
     match event {
       :new_desk(id) => festival.new_desk(id)
@@ -83,7 +79,7 @@ type Festival {
   leases: List<Lease>,
   desks: List<Desk>,
   issued: List<Text>,
-  changes: List<Change>,
+  marks: List<Mark>,
 }
   // The office has counted every lease, and no two of them share a number.
   claim every lease in @leases {
@@ -109,17 +105,16 @@ type Festival {
   }
 
   // A desk remembers each code that was collected or voided, until it's reopened.
-  claim closes_once(@changes)
-  claim every i in 0..@changes.size {
-    @changes[i].to == :held
-      or is_reopened(@changes, i)
-      or any desk in @desks { desk.state_of(@changes[i].serial) == @changes[i].to }
+  claim closes_once(@marks)
+  claim every i in 0..@marks.size {
+    @marks[i].to == :held
+      or is_reopened(@marks, i)
+      or any desk in @desks { desk.state_of(@marks[i].serial) == @marks[i].to }
   }
 
-spec fn is_reopened(changes: [Change], at: Int) -> Bool {
-  0 <= at < changes.size and any k in at + 1..changes.size {
-    changes[k].serial == changes[at].serial and changes[k].to == :held
-  }
+spec fn is_reopened(marks: [Mark], at: Int) -> Bool {
+  0 <= at < marks.size
+    and any k in at + 1..marks.size { marks[k].serial == marks[at].serial and marks[k].to == :held }
 }
 
 spec fn are_apart(granted: [Lease]) -> Bool {
@@ -202,7 +197,7 @@ fn Festival.mark(edit self, desk: Size, code: Str, to: CodeState) {
     desks_share_no_number(before[desk], before[other], @leases, serial)
   }
 
-  @changes.push(Change { serial, to })
+  @marks.push(Mark { serial, to })
 }
 
 proof fn desks_share_no_number(a: Desk, b: Desk, granted: [Lease], serial: Int) {

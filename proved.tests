@@ -42,7 +42,7 @@ test "a code changes state only at its own desk, and only as its state allows" {
     :collect(0, "222237"),
   ]
 
-  expect changes_made(events).map(change => (change.serial, change.to))
+  expect marks_made(events).map(mark => (mark.serial, mark.to))
     == [(1, CodeState.void), (0, :collected), (1, :held), (1, :collected)]
 }
 

@@ -3,13 +3,13 @@
 part of claimtag
 
 // Applies `action` to the saved state, and returns its result once the new state is on disk.
-fn change<State: Json + Owned + Copy + Equal, Result: Owned, E>(
+fn update_file<State: Json + Owned + Copy + Equal, Result: Owned, E>(
   path: Path,
   wait: Duration,
   action: pure fn(edit State) -> Result fails E,
 ) -> Result {
   // It decodes only what it has just read, and writes only what it has just encoded.
-  claim before decode<State>(_, saved) { last Fs.read returned :ok(found) and found == saved }
+  claim before decode<State>(_, stored) { last Fs.read returned :ok(found) and found == stored }
   claim before Disk.write_at(_, _, written) {
     last encode<State> returned contents and written == contents
   }
@@ -19,8 +19,8 @@ fn change<State: Json + Owned + Copy + Equal, Result: Owned, E>(
   var outcome: Result? = none
   io.update(path, wait: wait, contents => {
     // A missing file is never taken for a new one, which would start from the beginning.
-    saved = contents else fail io.error(path, :missing)
-    was = decode<State>(path, saved)
+    stored = contents else fail io.error(path, :missing)
+    was = decode<State>(path, stored)
     refuse_hard_links(path)
     var state = copy was
     outcome = action(edit state)
@@ -28,7 +28,7 @@ fn change<State: Json + Owned + Copy + Equal, Result: Owned, E>(
 
     // A file with no seal is left as it is until its state changes.
     prove are_equal(was, state) == (state == was)
-    if state == was { copy saved } else { updated }
+    if state == was { copy stored } else { updated }
   })
 
   outcome else panic("a successful update has called its closure")
@@ -41,16 +41,16 @@ fn refuse_hard_links(path: Path) {
   if metadata.links > 1 { fail HardLinked { file: path.display() } }
 }
 
-fn decode<State: Json + Owned>(path: Path, saved: [u8]) -> State {
-  claim if succeeds { stands_for(saved, result) }
+fn decode<State: Json + Owned>(path: Path, stored: [u8]) -> State {
+  claim if succeeds { stands_for(stored, result) }
 
-  storage.decode<State>(saved) catch e {
+  storage.decode<State>(stored) catch e {
     fail Unreadable { file: path.display(), reason: e.reason, problem: e.problem }
   }
 }
 
-// Whether a change to a desk that failed with this error failed in saving, and not because the file
-// is busy, missing, unreadable or hard-linked.
+// Whether an update of a desk that failed with this error failed in saving, and not because the
+// file is busy, missing, unreadable or hard-linked.
 pub fn is_failed_save(desk_path: Path, failure: io.Error) -> Bool uses files {
   if failure.reason is :busy { return false }
 
@@ -59,12 +59,12 @@ pub fn is_failed_save(desk_path: Path, failure: io.Error) -> Bool uses files {
 
   // In a folder that can't be written, an update fails before it has looked at the file. So look
   // now, and if the disk won't say, take the file to be sound.
-  is_changeable_desk(desk_path) catch e {
+  is_updatable_desk(desk_path) catch e {
     e is io.Error(error) and error.reason is not (:missing | :not_folder | :invalid | :denied)
   }
 }
 
-fn is_changeable_desk(path: Path) -> Bool {
+fn is_updatable_desk(path: Path) -> Bool {
   if io.stat(path)?.kind != :file { return false }  // Reading a pipe or a device may never end.
   _ = read_desk(path)
   refuse_hard_links(path)
@@ -82,8 +82,8 @@ spec fn was_created<State: Json>(path: Path) -> Bool {
 spec fn was_updated<State: Json + Owned + Copy + Equal>(path: Path) -> Bool {
   io.update.calls.size <= 1
     and io.update(path) returned _
-    and last decode<State>(_, saved) returned _
-    and (any Fs.read returned :ok(found) { found == saved })
+    and last decode<State>(_, stored) returned _
+    and (any Fs.read returned :ok(found) { found == stored })
     and last encode<State>(state) returned contents
     and (was_written(contents) or was_kept(state, contents))
 }
@@ -100,10 +100,11 @@ spec fn was_written(contents: [u8]) -> Bool {
 spec fn was_kept<State: Json + Owned + Copy + Equal>(state: State, contents: [u8]) -> Bool {
   last Fs.read returned :ok(found)
     and (found == contents
-      or (last decode<State>(_, saved) returned was and found == saved and are_equal(was, state)))
+      or (last decode<State>(_, stored) returned was and found == stored and are_equal(was, state)))
 }
 
-// This is opaque, since the proof of `change` reaches its limit if it compares offices by parts.
+// This is opaque, since the proof of `update_file` reaches its limit if it compares offices by
+// parts.
 spec fn are_equal<State: Equal>(a: State, b: State) -> Bool {
   opaque
   a == b

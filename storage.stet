@@ -1,5 +1,8 @@
 // Gives an office or a desk as text with a checksum, and reads that back, or says why it can't. The
-// text is what a state's file holds, and a program may keep it anywhere else.
+// text is what a state file holds, and a program may keep it anywhere else.
+//
+// Here and in saving.stet, a `state` is an office or a desk. Its JSON alone is `plain`, and the
+// bytes that are kept, with a seal or without one, are `stored`.
 
 pub module
 
@@ -49,28 +52,28 @@ internal fn encode<State: Json>(state: State) -> List<u8> {
   seal(json.encode(state))
 }
 
-internal fn decode<State: Json + Owned>(saved: [u8]) -> State fails Unreadable {
-  claim if succeeds { stands_for(saved, result) }
+internal fn decode<State: Json + Owned>(stored: [u8]) -> State fails Unreadable {
+  claim if succeeds { stands_for(stored, result) }
 
-  state = unseal(saved) else fail damaged("it doesn't match its checksum")
-  json.decode_saved<State>(state) catch reason { fail diagnose(saved, state, reason) }
+  plain = unseal(stored) else fail damaged("it doesn't match its checksum")
+  json.decode_saved<State>(plain) catch reason { fail diagnose(stored, plain, reason) }
 }
 
-// Says why `state`, the JSON in `saved`, wasn't read as the kind that was asked for.
-fn diagnose(saved: [u8], state: [u8], take reason: json.Error) -> Unreadable {
-  if reads_as<Office>(state) { return Unreadable { problem: :is_office, reason } }
-  if reads_as<Desk>(state) { return Unreadable { problem: :is_desk, reason } }
+// Says why `plain`, the JSON in `stored`, wasn't read as the kind that was asked for.
+fn diagnose(stored: [u8], plain: [u8], take reason: json.Error) -> Unreadable {
+  if reads_as<Office>(plain) { return Unreadable { problem: :is_office, reason } }
+  if reads_as<Desk>(plain) { return Unreadable { problem: :is_desk, reason } }
   if not is_unknown_name(reason) { return Unreadable { problem: :damaged, reason } }
-  if seals.was_sealed(saved) { return Unreadable { problem: :newer_version, reason } }
+  if seals.was_sealed(stored) { return Unreadable { problem: :newer_version, reason } }
 
   // A newer version would have sealed it. A seal that has been reformatted isn't seen as one, so
   // its own names are unknown.
-  if saved.contains(`"crc32"`) { return damaged("it doesn't match its checksum") }
+  if stored.contains(`"crc32"`) { return damaged("it doesn't match its checksum") }
   damaged("it has an unknown name in it")
 }
 
-fn reads_as<State: Json + Owned>(state: [u8]) -> Bool {
-  _ = json.decode_saved<State>(state) catch _ { return false }
+fn reads_as<State: Json + Owned>(plain: [u8]) -> Bool {
+  _ = json.decode_saved<State>(plain) catch _ { return false }
   true
 }
 
@@ -166,15 +169,15 @@ internal proof fn a_cut_is_never_misread(office: Office, desk: Desk, size: Size)
   }
 }
 
-internal proof fn a_desk_is_read_exactly(contents: [u8], desk: Desk) {
-  require stands_for(contents, desk)
+internal proof fn a_desk_is_read_exactly(stored: [u8], desk: Desk) {
+  require stands_for(stored, desk)
 
-  claim identical(decode<Desk>(contents), desk)
+  claim identical(decode<Desk>(stored), desk)
 
   // A desk's sets are read into new hash tables, which no code can tell from the old ones.
   maps_go_by_entries()
-  spec text = unseal(contents) else []
-  a_copy_is_identical(json.decode_saved<Desk>(text), desk)
+  spec plain = unseal(stored) else []
+  a_copy_is_identical(json.decode_saved<Desk>(plain), desk)
 }
 
 proof fn a_copy_is_identical(found: Desk, desk: Desk) {
@@ -194,9 +197,9 @@ proof fn too_little_is_left(size: Size) {
   claim json.decode_saved<Desk>(left) fails json.Error { .. }
 }
 
-// Whether these contents are read as this state.
-internal spec fn stands_for<State: Json>(contents: [u8], state: State) -> Bool {
-  unseal(contents) is some(text)
-    and is_utf8(json.unmarked(text))
-    and json.means_as_saved(json.unmarked(text), state)
+// Whether these bytes are read as this state.
+internal spec fn stands_for<State: Json>(stored: [u8], state: State) -> Bool {
+  unseal(stored) is some(plain)
+    and is_utf8(json.unmarked(plain))
+    and json.means_as_saved(json.unmarked(plain), state)
 }

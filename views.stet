@@ -8,8 +8,8 @@ pub type DeskView { pub readonly id: DeskId, desk: Desk }
 
 pub fn read_desk(path: Path) -> DeskView fails Unreadable | io.Error uses files.read {
   claim if succeeds {
-    last io.read(path) returned saved
-      and stands_for(saved, result.desk)
+    last io.read(path) returned stored
+      and stands_for(stored, result.desk)
       and result.id == result.desk.id
   }
 
