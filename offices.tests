@@ -91,8 +91,8 @@ test "an office with impossible counts isn't read" {
   }
 }
 
-// A slow office that keeps every block. It puts each where the ticket says, and moves it up only
-// while it overlaps another.
+// A slow office that keeps every block. It puts each after the last one of its series, or the last
+// one without a series, and moves it up only while it overlaps another.
 type Model { blocks: List<Block> = [], next: Map<Text, Int> = Map() }
 
 fn Model.place(self, series: Series?, size: Int) -> Int? {

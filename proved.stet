@@ -131,7 +131,7 @@ spec fn has_only_its_leases(desk: Desk, granted: [Lease]) -> Bool {
   }
 }
 
-// The rule assumes that no two desks draw the same id, so a second desk with one is left out.
+// The rules assume that no two desks draw the same id, so a second desk with one is left out.
 fn Festival.new_desk(edit self, id: DeskId) {
   if @desks.all(desk => desk.id != id) { @desks.push(Desk.new(id)) }
 }

@@ -1,4 +1,5 @@
-// The rule would also hold of a festival that issued nothing, so this shows that codes come out.
+// The first rule would also hold of a festival that issued nothing, so this shows that codes come
+// out.
 test "desks issue their own blocks, from slips that come late, twice or to the wrong desk" {
   events: List<Event> = [
     :new_desk("0000000a"),

@@ -34,6 +34,9 @@ pub fn was_sealed(stored: [u8]) -> Bool {
   stored.starts_with(opening) or stored.slice(middle_at, plain_at) == middle.bytes
 }
 
+// A seal that has been reformatted isn't seen as one, but it still has the checksum's name.
+pub fn has_trace_of_seal(stored: [u8]) -> Bool { stored.contains(`"crc32"`) }
+
 pub proof fn a_changed_byte_breaks_the_seal(plain: [u8], at: Size, wrong: u8) {
   require at < seal(plain).size, wrong != seal(plain)[at]
 

@@ -55,7 +55,7 @@ internal fn encode<State: Json>(state: State) -> List<u8> {
 internal fn decode<State: Json + Owned>(stored: [u8]) -> State fails Unreadable {
   claim if succeeds { stands_for(stored, result) }
 
-  plain = unseal(stored) else fail damaged("it doesn't match its checksum")
+  plain = unseal(stored) else fail broken_seal()
   json.decode_saved<State>(plain) catch reason { fail diagnose(stored, plain, reason) }
 }
 
@@ -66,9 +66,8 @@ fn diagnose(stored: [u8], plain: [u8], take reason: json.Error) -> Unreadable {
   if not is_unknown_name(reason) { return Unreadable { problem: :damaged, reason } }
   if seals.was_sealed(stored) { return Unreadable { problem: :newer_version, reason } }
 
-  // A newer version would have sealed it. A seal that has been reformatted isn't seen as one, so
-  // its own names are unknown.
-  if stored.contains(`"crc32"`) { return damaged("it doesn't match its checksum") }
+  // A newer version would have sealed it, so this is damage. The unknown name may be a seal's own.
+  if seals.has_trace_of_seal(stored) { return broken_seal() }
   damaged("it has an unknown name in it")
 }
 
@@ -81,6 +80,8 @@ fn reads_as<State: Json + Owned>(plain: [u8]) -> Bool {
 fn is_unknown_name(error: json.Error) -> Bool {
   error.reason.unquoted().contains("isn't known to this version")
 }
+
+fn broken_seal() -> Unreadable { damaged("it doesn't match its checksum") }
 
 fn damaged(take reason: LogLine) -> Unreadable {
   Unreadable { problem: :damaged, reason: json.Error { path: "", reason } }

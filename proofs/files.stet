@@ -15,7 +15,7 @@ pub proof fn a_sound_file_is_never_called_damaged(
   claim not (decode<Desk>(path, contents) fails Unreadable { problem: :damaged, .. })
 }
 
-// A restart changes nothing, so the rule in proved.stet holds across restarts too.
+// A restart changes nothing, so the rules in proved.stet hold across restarts too.
 pub proof fn a_saved_state_reads_back(path: Path, office: Office, desk: Desk) {
   claim identical(decode<Office>(path, encode(office)), office)
   claim identical(decode<Desk>(path, encode(desk)), desk)
