@@ -18,12 +18,17 @@ type Usage = [Used; series_count]
 type Used = Int where 0 <= it <= series_size
 
 // Use only one copy, or its numbers would be leased again.
+//
+// An office has two shapes, since both are saved formats. Until a series is used, it has no
+// `usage`, and just the numbers below `leased` are leased. Only the four functions after
+// `Office.new` tell the shapes apart, and the rest of the code works on a `Usage`.
 pub type Office {
   // Where the last block that was leased without a series ends.
   pub readonly leased: SerialCount,
-  // This is none until a series is used. Until then, just the numbers below `leased` are leased.
   usage: Usage? = none,
 }
+  // The next lease without a series may start at `leased`. A count can't describe a gap, so its
+  // series has to be counted up to there already.
   claim if @usage is some(usage) { @leased == 0 or is_leased(usage, @leased - 1) }
 
   claim every method { @leased >= old @leased }
@@ -55,6 +60,27 @@ pub fn Office.new() -> Office {
   claim result.leased == 0 and not result.has_used_series()
 
   Office { leased: 0 }
+}
+
+pub spec fn Office.has_used_series(self) -> Bool { @usage is not none }
+
+pub spec fn Office.has_leased(self, serial: Int) -> Bool {
+  0 <= serial < serial_count
+    and if @usage is some(usage) { is_leased(usage, serial) } else { serial < @leased }
+}
+
+// Returns each series' count, whether the office keeps them or not.
+fn Office.current_usage(self) -> Usage {
+  claim every serial: Serial { is_leased(result, serial) == @has_leased(serial) }
+
+  if @usage is some(usage) { return usage }
+  if @leased == 0 { return [0; series_count] }
+  with_block([0; series_count], Block { first: 0, size: @leased })
+}
+
+// Returns the office as it is after a lease without a series, which leaves its shape as it was.
+fn Office.after_lease(self, block: Block) -> Office {
+  Office { leased: block.first + block.size, usage: @usage.map(usage => with_block(usage, block)) }
 }
 
 // Leases the block after the last one that this leased. If that would overlap a series' block, it
@@ -89,8 +115,7 @@ pub fn Office.lease(edit self, desk: DeskId, size: BlockSize) -> Lease fails Too
   }
 
   block = Block { first: first_fit(usage, @leased, size), size }
-  if @usage is not none { @usage = with_block(usage, block) }
-  @leased = block.first + size
+  self = @after_lease(block)
   Lease { desk, block }
 }
 
@@ -125,13 +150,6 @@ pub fn Office.lease_in_series(edit self, desk: DeskId, size: BlockSize, series: 
   Lease { desk, block }
 }
 
-pub spec fn Office.has_used_series(self) -> Bool { @usage is not none }
-
-pub spec fn Office.has_leased(self, serial: Int) -> Bool {
-  0 <= serial < serial_count
-    and if @usage is some(usage) { is_leased(usage, serial) } else { serial < @leased }
-}
-
 // Whether a block with this start and size would have only free numbers.
 pub spec fn Office.has_room(self, first: Int, size: Int) -> Bool {
   first + size <= serial_count and every serial in first..first + size { not @has_leased(serial) }
@@ -152,14 +170,6 @@ pub spec fn is_in_series(block: Block, series: Series) -> Bool {
   }
 }
 
-fn Office.current_usage(self) -> Usage {
-  claim every serial: Serial { is_leased(result, serial) == @has_leased(serial) }
-
-  if @usage is some(usage) { return usage }
-  if @leased == 0 { return [0; series_count] }
-  with_block([0; series_count], Block { first: 0, size: @leased })
-}
-
 fn is_leased(usage: Usage, serial: Serial) -> Bool {
   serial % series_size < usage[serial / series_size]
 }
@@ -171,23 +181,27 @@ fn first_fit(usage: Usage, from: SerialCount, size: BlockSize) -> Serial fails T
     if fits(usage, place, size) { succeeds and result <= place }
   }
 
-  var first = from, largest = 0
+  var first = from
+  var largest_gap = 0  // The most free numbers in a row that were passed over, for a refusal.
   for at, used in usage {
     // `first` is past all that the earlier series have leased, and the block fits nowhere before
     // it.
-    invariant from <= first <= serial_count and 0 <= largest <= serial_count
+    invariant from <= first <= serial_count and 0 <= largest_gap <= serial_count
     invariant every i in 0..at { usage[i] == 0 or i * series_size + usage[i] <= first }
     invariant every place in from..first { not fits(usage, place, size) }
 
     start = at * series_size
     if used > 0 and first < start + used {
       if first + size <= start { return first }
-      largest = max(largest, start - first)
+      largest_gap = max(largest_gap, start - first)
       first = start + used
     }
   }
 
-  if first + size > serial_count { fail TooFewLeft { left: max(largest, serial_count - first) } }
+  if first + size > serial_count {
+    fail TooFewLeft { left: max(largest_gap, serial_count - first) }
+  }
+
   first
 }
 
@@ -197,7 +211,8 @@ spec fn fits(usage: Usage, first: Int, size: Int) -> Bool {
   }
 }
 
-// Counts a block in each series that it reaches.
+// Counts a block in each series that it reaches. It may overwrite the old counts, since a new block
+// is free, and leaves no free number below it in any of those series.
 fn with_block(usage: Usage, block: Block) -> Usage {
   end = block.first + block.size
   var counted = usage
