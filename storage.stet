@@ -13,6 +13,8 @@ import ./desks { Desk }
 import ./offices { Office }
 import ./seals { seal, unseal }
 
+part proofs/texts, proofs/steps
+
 // Why a saved state can't be read. Only one that's `damaged` has to be replaced.
 pub type Problem = damaged | is_office | is_desk | newer_version
 
@@ -85,117 +87,6 @@ fn broken_seal() -> Unreadable { damaged("it doesn't match its checksum") }
 
 fn damaged(take reason: LogLine) -> Unreadable {
   Unreadable { problem: :damaged, reason: json.Error { path: "", reason } }
-}
-
-pub proof fn a_text_reads_back(office: Office, desk: Desk) {
-  claim identical(decode_office(encode_office(office)), office)
-  claim identical(decode_desk(encode_desk(desk)), desk)
-
-  maps_go_by_entries()
-  a_desk_is_read_exactly(encode_desk(desk), desk)
-}
-
-// A damaged text is refused, unless it still reads as just what was stored.
-pub proof fn a_changed_text_is_never_misread(office: Office, desk: Desk, at: Size, wrong: u8) {
-  claim if at < encode_office(office).size
-      and decode_office(encode_office(office).bytes.with_item_at(at, wrong)) returns found {
-    identical(found, office)
-  }
-
-  claim if at < encode_desk(desk).size
-      and decode_desk(encode_desk(desk).bytes.with_item_at(at, wrong)) returns found {
-    identical(found, desk)
-  }
-
-  a_change_is_never_misread(office, desk, at, wrong)
-}
-
-pub proof fn a_cut_text_is_never_misread(office: Office, desk: Desk, size: Size) {
-  claim if decode_office(encode_office(office).bytes.first_items(size)) returns found {
-    identical(found, office)
-  }
-
-  claim if decode_desk(encode_desk(desk).bytes.first_items(size)) returns found {
-    identical(found, desk)
-  }
-
-  a_cut_is_never_misread(office, desk, size)
-}
-
-// This and the next are about the bytes, which a text and a file have in common.
-internal proof fn a_change_is_never_misread(office: Office, desk: Desk, at: Size, wrong: u8) {
-  claim if at < encode(office).size
-      and decode<Office>(encode(office).with_item_at(at, wrong)) returns found {
-    identical(found, office)
-  }
-
-  claim if at < encode(desk).size
-      and decode<Desk>(encode(desk).with_item_at(at, wrong)) returns found {
-    identical(found, desk)
-  }
-
-  maps_go_by_entries()
-  if at < encode(office).size and wrong != encode(office)[at] {
-    seals.a_changed_byte_breaks_the_seal(json.encode(office), at, wrong)
-  }
-
-  if at < encode(desk).size and wrong != encode(desk)[at] {
-    seals.a_changed_byte_breaks_the_seal(json.encode(desk), at, wrong)
-  } else if at < encode(desk).size {
-    prove encode(desk).with_item_at(at, wrong) == encode(desk)
-    a_desk_is_read_exactly(encode(desk).with_item_at(at, wrong), desk)
-  }
-}
-
-internal proof fn a_cut_is_never_misread(office: Office, desk: Desk, size: Size) {
-  claim if decode<Office>(encode(office).first_items(size)) returns found {
-    identical(found, office)
-  }
-
-  claim if decode<Desk>(encode(desk).first_items(size)) returns found { identical(found, desk) }
-
-  maps_go_by_entries()
-  if size < seals.opening.size {
-    too_little_is_left(size)
-    prove encode(office).first_items(size) == seals.opening.bytes[..size]
-    prove encode(desk).first_items(size) == seals.opening.bytes[..size]
-  } else {
-    if size < encode(office).size { seals.a_cut_breaks_the_seal(json.encode(office), size) }
-    if size < encode(desk).size {
-      seals.a_cut_breaks_the_seal(json.encode(desk), size)
-    } else {
-      prove encode(desk).first_items(size) == encode(desk)
-      a_desk_is_read_exactly(encode(desk).first_items(size), desk)
-    }
-  }
-}
-
-internal proof fn a_desk_is_read_exactly(stored: [u8], desk: Desk) {
-  require stands_for(stored, desk)
-
-  claim identical(decode<Desk>(stored), desk)
-
-  // A desk's sets are read into new hash tables, which no code can tell from the old ones.
-  maps_go_by_entries()
-  spec plain = unseal(stored) else []
-  a_copy_is_identical(json.decode_saved<Desk>(plain), desk)
-}
-
-proof fn a_copy_is_identical(found: Desk, desk: Desk) {
-  require json.is_copy(found, desk)
-
-  claim identical(found, desk)
-
-  maps_go_by_entries()
-}
-
-// A file that's cut inside its opening seems to have no seal, but it isn't JSON either.
-proof fn too_little_is_left(size: Size) {
-  require size < seals.opening.size
-
-  spec left = seals.opening.bytes[..size]
-  claim json.decode_saved<Office>(left) fails json.Error { .. }
-  claim json.decode_saved<Desk>(left) fails json.Error { .. }
 }
 
 // Whether these bytes are read as this state.

@@ -1,4 +1,5 @@
-// What's promised about reading a file, whether it's sound or damaged.
+// What's promised about reading a file, whether it's sound or damaged. texts.stet promises the
+// same of a protected text, which other calls write and read. Both rest on the steps in steps.stet.
 
 part of claimtag
 
@@ -53,7 +54,9 @@ pub proof fn a_changed_byte_is_never_misread(
     identical(found, desk)
   }
 
-  storage.a_change_is_never_misread(office, desk, at, wrong)
+  storage.a_wrong_byte_is_noticed(office, at, wrong)
+  storage.a_wrong_byte_is_noticed(desk, at, wrong)
+  a_saved_state_reads_back(path, office, desk)
 }
 
 pub proof fn a_cut_file_is_never_misread(path: Path, office: Office, desk: Desk, size: Size) {
@@ -65,5 +68,6 @@ pub proof fn a_cut_file_is_never_misread(path: Path, office: Office, desk: Desk,
     identical(found, desk)
   }
 
-  storage.a_cut_is_never_misread(office, desk, size)
+  storage.a_cut_is_noticed(office, desk, size)
+  a_saved_state_reads_back(path, office, desk)
 }
