@@ -90,9 +90,7 @@ type Festival {
   claim are_apart(@leases)
 
   // Each desk has its own id, and only blocks that were leased to that id.
-  claim every j in 0..@desks.size {
-    every i in 0..j { @desks[i].id != @desks[j].id }
-  }
+  claim have_own_ids(@desks)
   claim every desk in @desks { has_only_its_leases(desk, @leases) }
 
   // Each code is valid, is remembered by a desk, and has come out once.
@@ -120,6 +118,12 @@ spec fn is_reopened(marks: [Mark], at: Int) -> Bool {
 spec fn are_apart(granted: [Lease]) -> Bool {
   every j in 0..granted.size {
     every i in 0..j { not granted[i].block.overlaps(granted[j].block) }
+  }
+}
+
+spec fn have_own_ids(all: [Desk]) -> Bool {
+  every j in 0..all.size {
+    every i in 0..j { all[i].id != all[j].id }
   }
 }
 
@@ -166,12 +170,7 @@ fn Festival.issue(edit self, desk: Size) {
 
   // This desk hadn't issued the number, and no other desk could have.
   spec serial = serial_of(code.bytes)
-  prove before[desk].holds(serial)
-  prove every other in 0..before.size {
-    if other != desk { not before[other].has_issued(serial) }
-  } by {
-    desks_share_no_number(before[desk], before[other], @leases, serial)
-  }
+  proof no_other_desk_has_issued(before, @leases, desk, serial)
 
   prove every earlier in @issued { serial_of(earlier.bytes) != serial }
   @issued.push(code)
@@ -190,21 +189,19 @@ fn Festival.mark(edit self, desk: Size, code: Str, to: CodeState) {
   serial = codes.verify(code) catch _ { panic("the desk has verified the code") }
 
   // No other desk has a state for this number.
-  prove before[desk].holds(serial)
-  prove every other in 0..before.size {
-    if other != desk { not before[other].has_issued(serial) }
-  } by {
-    desks_share_no_number(before[desk], before[other], @leases, serial)
-  }
+  proof no_other_desk_has_issued(before, @leases, desk, serial)
 
   @marks.push(Mark { serial, to })
 }
 
-proof fn desks_share_no_number(a: Desk, b: Desk, granted: [Lease], serial: Int) {
-  require are_apart(granted), has_only_its_leases(a, granted), has_only_its_leases(b, granted)
-  require 0 <= serial < codes.serial_count, a.id != b.id, a.holds(serial)
+proof fn no_other_desk_has_issued(all: [Desk], granted: [Lease], at: Size, serial: Int) {
+  require are_apart(granted), have_own_ids(all)
+  require every desk in all { has_only_its_leases(desk, granted) }
+  require at < all.size, 0 <= serial < codes.serial_count, all[at].holds(serial)
 
-  claim not b.holds(serial) and not b.has_issued(serial)
+  claim every other in 0..all.size {
+    if other != at { not all[other].has_issued(serial) }
+  }
 }
 
 proof fn a_lease_is_new_or_repeated(desk: Desk, granted: [Lease], at: Size) {
