@@ -195,11 +195,8 @@ pub fn issue(desk_path: Path, wait: Duration = forever) -> Text
 pub fn collect(desk_path: Path, code: Str, wait: Duration = forever) -> Text
     fails Unreadable | HardLinked | Mistake | desks.Refusal | WrongState | io.Error
     uses Clock, Log, Random, Timer, files {
-  claim if succeeds {
-    was_updated<Desk>(desk_path) and was_mark_saved(code, [:held], :collected)
-  }
-
-  claim if succeeds { result == codes.encode(serial_of(code.bytes)) }
+  claim if succeeds { was_updated<Desk>(desk_path) }
+  claim if succeeds { was_mark_saved(code, [:held], :collected, result) }
 
   mark(desk_path, code, :collected, wait)
 }
@@ -208,11 +205,8 @@ pub fn collect(desk_path: Path, code: Str, wait: Duration = forever) -> Text
 pub fn void(desk_path: Path, code: Str, wait: Duration = forever) -> Text
     fails Unreadable | HardLinked | Mistake | desks.Refusal | WrongState | io.Error
     uses Clock, Log, Random, Timer, files {
-  claim if succeeds {
-    was_updated<Desk>(desk_path) and was_mark_saved(code, [:held], :void)
-  }
-
-  claim if succeeds { result == codes.encode(serial_of(code.bytes)) }
+  claim if succeeds { was_updated<Desk>(desk_path) }
+  claim if succeeds { was_mark_saved(code, [:held], :void, result) }
 
   mark(desk_path, code, :void, wait)
 }
@@ -221,32 +215,27 @@ pub fn void(desk_path: Path, code: Str, wait: Duration = forever) -> Text
 pub fn reopen(desk_path: Path, code: Str, wait: Duration = forever) -> Text
     fails Unreadable | HardLinked | Mistake | desks.Refusal | WrongState | io.Error
     uses Clock, Log, Random, Timer, files {
-  claim if succeeds {
-    was_updated<Desk>(desk_path) and was_mark_saved(code, [:collected, :void], :held)
-  }
-
-  claim if succeeds { result == codes.encode(serial_of(code.bytes)) }
+  claim if succeeds { was_updated<Desk>(desk_path) }
+  claim if succeeds { was_mark_saved(code, [:collected, :void], :held, result) }
 
   mark(desk_path, code, :held, wait)
 }
 
+// The three calls above claim this again, each with its own states, since that's their promise.
 fn mark(desk_path: Path, code: Str, to: CodeState, wait: Duration) -> Text {
   claim if succeeds { was_updated<Desk>(desk_path) }
-  claim if succeeds {
-    was_mark_saved(code, if to == :held { [:collected, :void] } else { [:held] }, to)
-  }
-
-  claim if succeeds { result == codes.encode(serial_of(code.bytes)) }
+  claim if succeeds { was_mark_saved(code, desks.states_before(to), to, result) }
 
   update_file(desk_path, wait, (edit desk: Desk) => desk.mark(code, to))
 }
 
-// Whether the desk that was read had this code in one of the states `from`, and the one that was
-// saved differs from it only by having the code in the state `to`.
-spec fn was_mark_saved(code: Str, from: [CodeState], to: CodeState) -> Bool {
+// Whether the desk that was read had the code in one of the states `from`, the one that was saved
+// differs from it only by having the code in the state `to`, and `answer` is the code in capitals.
+spec fn was_mark_saved(code: Str, from: [CodeState], to: CodeState, answer: Str) -> Bool {
   last decode<Desk> returned was
     and last encode<Desk>(now) returned _
     and was.state_of_code(code) is some(state)
     and from.has(state)
     and was_marked(was, now, code, to)
+    and answer == codes.encode(serial_of(code.bytes))
 }

@@ -174,28 +174,21 @@ pub fn Desk.issue(edit self) -> Text fails Refusal {
 // Hands a bag back: a held code becomes collected. Like `void` and `reopen`, it returns the code in
 // capitals. Save the desk before you act on that, as `claimtag.collect` does.
 pub fn Desk.collect(edit self, code: Str) -> Text fails Mistake | Refusal | WrongState {
-  claim succeeds == ((old self).state_of_code(code) == :held)
-  claim if succeeds {
-    was_marked(old self, self, code, :collected)
-  } else {
-    identical(self, old self)
-  }
+  claim is_right_outcome(succeeds, old self, self, code, [:held], :collected)
 
   @mark(code, :collected)
 }
 
 // Cancels a spoiled tag that has no bag: a held code becomes void.
 pub fn Desk.void(edit self, code: Str) -> Text fails Mistake | Refusal | WrongState {
-  claim succeeds == ((old self).state_of_code(code) == :held)
-  claim if succeeds { was_marked(old self, self, code, :void) } else { identical(self, old self) }
+  claim is_right_outcome(succeeds, old self, self, code, [:held], :void)
 
   @mark(code, :void)
 }
 
 // Undoes a mistake: a collected or void code is held again.
 pub fn Desk.reopen(edit self, code: Str) -> Text fails Mistake | Refusal | WrongState {
-  claim succeeds == ((old self).state_of_code(code) is some(:collected | :void))
-  claim if succeeds { was_marked(old self, self, code, :held) } else { identical(self, old self) }
+  claim is_right_outcome(succeeds, old self, self, code, [:collected, :void], :held)
 
   @mark(code, :held)
 }
@@ -203,8 +196,7 @@ pub fn Desk.reopen(edit self, code: Str) -> Text fails Mistake | Refusal | Wrong
 // Gives a code a new state, if the one that it's in allows that.
 internal fn Desk.mark(edit self, code: Str, to: CodeState) -> Text
     fails Mistake | Refusal | WrongState {
-  claim succeeds == ((old self).state_of_code(code) is some(from) and can_mark(from, to))
-  claim if succeeds { was_marked(old self, self, code, to) } else { identical(self, old self) }
+  claim is_right_outcome(succeeds, old self, self, code, states_before(to), to)
   claim if succeeds { result == codes.encode(serial_of(code.bytes)) }
 
   state = @state(code)
@@ -227,6 +219,25 @@ table can_mark(from: CodeState, to: CodeState) -> Bool {
   :held               | :collected or :void => true
   :collected or :void | :held               => true
   _                   | _                   => false
+}
+
+// The states from which a code can be put in this one.
+internal spec fn states_before(to: CodeState) -> [CodeState] {
+  if to == :held { [:collected, :void] } else { [:held] }
+}
+
+// What `collect`, `void` and `reopen` each promise, with their own states. A mark is made exactly
+// when the code is in one of the states `from`, and a refusal changes nothing.
+pub spec fn is_right_outcome(
+  is_made: Bool,
+  was: Desk,
+  now: Desk,
+  code: Str,
+  from: [CodeState],
+  to: CodeState,
+) -> Bool {
+  is_made == (was.state_of_code(code) is some(state) and from.has(state))
+    and if is_made { was_marked(was, now, code, to) } else { identical(now, was) }
 }
 
 // Whether `now` is `was` with this code in this state, and nothing else changed. The allotments
