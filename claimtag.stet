@@ -80,15 +80,7 @@ pub fn lease(office_path: Path, desk: DeskId, size: BlockSize, wait: Duration = 
       and (was.has_used_series() or result.block.first == was.leased)
   }
 
-  granted = update_file(office_path, wait, (edit office: Office) => office.lease(desk, size))
-
-  // `was_updated` is too long a search here unless it's taken in parts.
-  prove io.update.calls.size <= 1 and io.update(office_path) returned _
-  prove last decode<Office>(_, stored) returned _
-    and (any Fs.read returned :ok(found) { found == stored })
-  prove last encode<Office>(state) returned contents
-    and (was_written(contents) or was_kept(state, contents))
-  granted
+  update_file(office_path, wait, (edit office: Office) => office.lease(desk, size))
 }
 
 // Like `lease`, but all of the block's codes begin with the series' character.
@@ -181,10 +173,7 @@ pub fn issue(desk_path: Path, wait: Duration = forever) -> Text
 
   code = update_file(desk_path, wait, (edit desk: Desk) => desk.issue())
 
-  // As in `lease`, this takes `was_updated` in parts.
-  prove io.update.calls.size <= 1 and io.update(desk_path) returned _
-  prove last decode<Desk>(_, stored) returned _
-    and (any Fs.read returned :ok(found) { found == stored })
+  // The prover reaches its limit on `was_updated` here, unless it has proved this part first.
   prove last encode<Desk>(state) returned contents
     and (was_written(contents) or was_kept(state, contents))
   code
