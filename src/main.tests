@@ -1,37 +1,16 @@
 // These tests run the real main on a simulated machine.
-import crc
 import file_details
-import io
 import json
 import system
 import tasks
 import server/scenarios {
   CommandResult, HostProcess, check_all_or_nothing, check_concurrent, main_host, power_loss,
-  read_file, read_file_bytes, remove_file, run_command, set_disk_fault, start_command, write_file,
+  read_file, remove_file, run_command, set_disk_fault, start_command, write_file,
 }
 import /leases { Block }
-
-fn with_tool(scene: fn()) { scenarios.run(main, autostart: false, scene) }
-
-fn refused(message: Str) -> CommandResult {
-  CommandResult { exit_code: 1, stderr: "claimtag: {message}\n" }
-}
-
-// Runs a command that has to succeed, and returns what it printed, without the last newline.
-fn output_of(arguments: Str) -> Text {
-  ran = run_command(arguments)
-  expect ran.exit_code == 0 and ran.stderr == ""
-  ran.stdout.trim_suffix("\n")
-}
-
-// The lines that `status` ends with, without the last newline.
-fn counts(held: Int, collected: Int = 0, void: Int = 0) -> Text {
-  "held: {held}\ncollected: {collected}\nvoid: {void}"
-}
-
-// The file that holds a state with this JSON.
-fn sealed(state: Str) -> Text {
-  "\{\n  \"crc32\": \"{crc.crc32(0, state).hex(8)}\",\n  \"state\": {state}\n}\n"
+import ./helpers {
+  contents_of, counts, expect_damaged, expect_no_overlap, id_of, old_desk, old_office, output_of,
+  refused, run_out, sealed, set_up_desk, state_changes, with_festival, with_one_of_each, with_tool,
 }
 
 test "verify accepts a code, and says what's wrong with a bad copy" with scenarios {
@@ -99,29 +78,6 @@ test "whatever fails, a lease is saved whole or not at all" with scenarios {
     _ = output_of("new-office office")
     check_all_or_nothing("lease office 0000000a 5")
   })
-}
-
-// Creates a desk with one block from the file "office", and returns the block's slip.
-fn set_up_desk(file: Str, size: Int) -> Text {
-  slip = output_of("lease office {output_of("new-desk {file}")} {size}")
-  expect run_command("accept {file} {slip}") == CommandResult {}
-  slip
-}
-
-// The desk "north" holds the numbers 0 to 2, and "south" holds 3 and 4.
-fn with_festival(scene: fn(Str)) {
-  with_tool(() => {
-    _ = output_of("new-office office")
-    north_slip = set_up_desk("north", 3)
-    _ = set_up_desk("south", 2)
-    scene(north_slip)
-  })
-}
-
-fn id_of(north_slip: Str) -> Str { north_slip[..8] }
-
-fn run_out() -> CommandResult {
-  refused("this desk has no codes left, and needs another lease")
 }
 
 test "a desk issues its block, refuses, and goes on after another lease" with scenarios {
@@ -248,19 +204,6 @@ test "an accept never undoes an issue, whatever races, crashes or loses power" w
     serials = runs.flat_map(ran => ran.stdout.lines().map(code => codes.verify(code)))
     expect serials == [0, 1, 2, 5] or (runs[0].exit_code != 0 and serials == [1, 2, 5])
   })
-}
-
-fn expect_no_overlap(runs: [CommandResult]) {
-  var leased = Set<Int>()
-  for ran in runs {
-    for slip in ran.stdout.lines() {
-      block = Lease.from_slip(slip).block
-      for serial in block.first..block.first + block.size {
-        expect not leased.has(serial)
-        leased.add(serial)
-      }
-    }
-  }
 }
 
 test "no two printed slips overlap, whatever races, crashes or loses power" with scenarios {
@@ -465,16 +408,6 @@ test "each number comes out once, however a file is linked or moved" (
   })
 }
 
-fn contents_of(file: Str) -> Text { read_file(file) else panic("the test has made this file") }
-
-fn expect_damaged(arguments: Str, file: Str) {
-  before = read_file_bytes(file)
-  ran = run_command(arguments)
-  expect ran.exit_code == 3 and ran.stdout == ""
-  expect ran.stderr.starts_with("claimtag: \"{file}\" is damaged")
-  expect read_file_bytes(file) == before
-}
-
 test "an office whose count was lowered leases nothing" with scenarios {
   with_tool(() => {
     _ = output_of("new-office office")
@@ -518,13 +451,6 @@ test "whichever command saved a file, a flipped bit anywhere stops every command
     }
   })
 }
-
-// These are files as they were saved before they had a checksum.
-const old_office = `{"leased":5003}` + "\n"
-
-const old_desk = `{"id":"49d66b04","holdings":[{"block":{"first":0,"size":3},"issued":3},`
-  + `{"block":{"first":5003,"size":2},"issued":1}]}`
-  + "\n"
 
 test "an office's file from before checksums goes on from where it was" with scenarios {
   with_tool(() => {
@@ -609,18 +535,6 @@ test "README's steps replace a damaged office and desk, and repeat no number" wi
     expect codes.verify(output_of("issue north-2")) == 5
     expect codes.verify(output_of("issue south")) == 3
     expect output_of("verify 222222") == "valid"
-  })
-}
-
-const state_changes = ["collect", "void", "reopen"]
-
-// The desk "north" has issued its three codes: 222222 is held, 222237 collected and 22224D void.
-fn with_one_of_each(scene: fn(Str)) {
-  with_festival(slip => {
-    for _ in 0..3 { _ = output_of("issue north") }
-    _ = output_of("collect north 222237")
-    _ = output_of("void north 22224D")
-    scene(slip)
   })
 }
 
