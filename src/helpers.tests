@@ -35,6 +35,11 @@ pub fn with_one_of_each(scene: fn(Str)) {
 
 pub fn id_of(north_slip: Str) -> Str { north_slip[..8] }
 
+// Leases another block to the desk "north", and returns its slip, which the desk hasn't accepted.
+pub fn top_up(north_slip: Str, size: Int = 1) -> Text {
+  output_of("lease office {id_of(north_slip)} {size}")
+}
+
 // Runs a command that has to succeed, and returns what it printed, without the last newline.
 pub fn output_of(arguments: Str) -> Text {
   ran = run_command(arguments)
@@ -46,6 +51,11 @@ pub fn refused(message: Str) -> CommandResult {
   CommandResult { exit_code: 1, stderr: "claimtag: {message}\n" }
 }
 
+// How a command ends when the system won't let it use a file.
+pub fn file_error(file: Str, reason: Str) -> CommandResult {
+  CommandResult { exit_code: 3, stderr: "claimtag: \"{file}\": {reason}\n" }
+}
+
 pub fn run_out() -> CommandResult {
   refused("this desk has no codes left, and needs another lease")
 }
@@ -55,7 +65,7 @@ pub fn counts(held: Int, collected: Int = 0, void: Int = 0) -> Text {
   "held: {held}\ncollected: {collected}\nvoid: {void}"
 }
 
-pub const state_changes = ["collect", "void", "reopen"]
+pub const mark_commands = ["collect", "void", "reopen"]
 
 pub fn contents_of(file: Str) -> Text { read_file(file) else panic("the test has made this file") }
 

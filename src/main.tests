@@ -9,8 +9,9 @@ import server/scenarios {
 }
 import /leases { Block }
 import ./helpers {
-  contents_of, counts, expect_damaged, expect_no_overlap, id_of, old_desk, old_office, output_of,
-  refused, run_out, sealed, set_up_desk, state_changes, with_festival, with_one_of_each, with_tool,
+  contents_of, counts, expect_damaged, expect_no_overlap, file_error, id_of, mark_commands,
+  old_desk, old_office, output_of, refused, run_out, sealed, set_up_desk, top_up, with_festival,
+  with_one_of_each, with_tool,
 }
 
 test "verify accepts a code, and says what's wrong with a bad copy" with scenarios {
@@ -51,8 +52,7 @@ test "a bad desk id or size leases nothing" with scenarios {
 
 test "an office never starts again from 0" with scenarios {
   with_tool(() => {
-    expect run_command("lease office 0000000a 5")
-      == CommandResult { exit_code: 3, stderr: "claimtag: \"office\": no such file or folder\n" }
+    expect run_command("lease office 0000000a 5") == file_error("office", "no such file or folder")
     for contents in ["", "\{}", `{"leased":-1}`, `{"leased":2476100}`, `{"leased":5`] {
       write_file("office", contents)
       expect run_command("lease office 0000000a 5").exit_code == 3
@@ -88,7 +88,7 @@ test "a desk issues its block, refuses, and goes on after another lease" with sc
     expect run_command("issue north") == run_out()
     expect output_of("status north") == "id: {id_of(slip)}\ncodes left: 0\n{counts(3)}"
 
-    _ = output_of("accept north {output_of("lease office {id_of(slip)} 1")}")
+    _ = output_of("accept north {top_up(slip)}")
     expect output_of("issue north") == "222278"
     expect run_command("issue north") == run_out()
   })
@@ -152,19 +152,15 @@ test "an office's file and a desk's can't be mixed up" with scenarios {
 
 test "two commands at one desk act as if one ran after the other" with scenarios {
   with_festival(slip => {
-    commands = [
-      "issue north",
-      "accept north {output_of("lease office {id_of(slip)} 1")}",
-      "status north",
-    ]
+    commands = ["issue north", "accept north {top_up(slip)}", "status north"]
     expect_turns_taken(commands[each(0..3)], commands[each(0..2)])
   })
 }
 
 test "whatever fails, a desk's change is saved whole or not at all" with scenarios {
   with_festival(slip => {
-    top_up = output_of("lease office {id_of(slip)} 1")
-    check_all_or_nothing(each("issue north", "accept north {top_up}"), reads: ["status north"])
+    next_slip = top_up(slip)
+    check_all_or_nothing(each("issue north", "accept north {next_slip}"), reads: ["status north"])
   })
 }
 
@@ -191,8 +187,8 @@ test "no code is printed twice, whatever races, crashes or loses power" with sce
 
 test "an accept never undoes an issue, whatever races, crashes or loses power" with scenarios {
   with_festival(slip => {
-    top_up = output_of("lease office {id_of(slip)} 1")
-    commands = ["issue north", "accept north {top_up}", "accept north {slip}"]
+    next_slip = top_up(slip)
+    commands = ["issue north", "accept north {next_slip}", "accept north {slip}"]
     var runs = simulate(() => tasks.map(commands, command => run_command(command)))
     power_loss()
 
@@ -216,9 +212,7 @@ test "no two printed slips overlap, whatever races, crashes or loses power" with
   })
 }
 
-fn already_exists(file: Str) -> CommandResult {
-  CommandResult { exit_code: 3, stderr: "claimtag: \"{file}\": it already exists\n" }
-}
+fn already_exists(file: Str) -> CommandResult { file_error(file, "it already exists") }
 
 test "of three commands that create one file at once, exactly one succeeds" with scenarios {
   with_tool(() => {
@@ -309,7 +303,7 @@ test "a file with a hard link can be read, but isn't changed by either name" wit
   with_festival(slip => {
     (file, command, terms) = each(
       ("north", "issue", ""),
-      ("north", "accept", " {output_of("lease office {id_of(slip)} 1")}"),
+      ("north", "accept", " {top_up(slip)}"),
       ("office", "lease", " 0000000a 2"),
       ("office", "lease", " 0000000a 2 --series A"),
     )
@@ -431,7 +425,7 @@ test "whichever command saved a file, a flipped bit anywhere stops every command
       ("fresh", "new-office fresh"),
       ("office", "lease office 0000000a 5003"),
       ("fresh", "new-desk fresh"),
-      ("north", "accept north {output_of("lease office {id_of(slip)} 20")}"),
+      ("north", "accept north {top_up(slip, 20)}"),
       ("north", "issue north"),
     )
 
@@ -575,7 +569,7 @@ test "a miscopied code, or one that the desk hasn't issued, is refused as by ver
     for code in ["222273", "22223", "2222B7", "22222é", "YYYYY6", others] {
       verdict = run_command("verify {code} --desk north")
       expect verdict.exit_code == 1 and verdict.stdout == ""
-      for command in state_changes { expect run_command("{command} north {code}") == verdict }
+      for command in mark_commands { expect run_command("{command} north {code}") == verdict }
     }
 
     expect read_file("north") == before
@@ -590,7 +584,7 @@ test "a missing, damaged or hard-linked file gives 3, whatever the code" with sc
     for file in ["missing", "damaged", "office", "north", "other"] {
       verdict = run_command("issue {file}")
       expect verdict.exit_code == 3 and verdict.stdout == ""
-      for command in state_changes {
+      for command in mark_commands {
         for code in ["222222", "222237", "22225P", "222273"] {
           expect run_command("{command} {file} {code}") == verdict
         }
@@ -668,7 +662,7 @@ test "a round of bags, at a desk whose blocks aren't in order" with scenarios {
 
 test "two changes of state act as if one ran after the other" with scenarios {
   with_one_of_each(slip => {
-    _ = output_of("accept north {output_of("lease office {id_of(slip)} 1")}")
+    _ = output_of("accept north {top_up(slip)}")
     expect_turns_taken(
       each("collect north 222222", "reopen north 222237"),
       each(
@@ -894,14 +888,19 @@ fn pause_in_save(arguments: Str) -> HostProcess {
   paused
 }
 
-fn busy_message(file: Str) -> Text { "claimtag: \"{file}\": it's busy\n" }
+// How a command that was started has ended, or none if it's still running after this long.
+fn result_within(limit: Duration, process: HostProcess) -> CommandResult? {
+  exit_code = try process.wait_for_exit(limit)
+  CommandResult { exit_code, stdout: process.stdout(), stderr: process.stderr() }
+}
+
+fn busy(file: Str) -> CommandResult { file_error(file, "it's busy") }
 
 test "an issue gives up on a desk where another is paused in its save" with scenarios {
   with_festival(_ => {
     paused = pause_in_save("issue north")
     second = start_command("issue north")
-    expect second.wait_for_exit(25s) == 3
-    expect second.stdout() == "" and second.stderr() == busy_message("north")
+    expect result_within(25s, second) == busy("north")
     expect run_command("held north") == CommandResult {}
 
     paused.signal(:cont)
@@ -913,13 +912,13 @@ test "an issue gives up on a desk where another is paused in its save" with scen
 // Gives `scene` each command that saves a file, with that file and a command that can hold it up.
 fn with_each_saving_command(scene: fn(Str, Str, Str)) {
   with_one_of_each(slip => {
-    _ = output_of("accept north {output_of("lease office {id_of(slip)} 2")}")
+    _ = output_of("accept north {top_up(slip, 2)}")
     (command, file, holder) = each(
       ("new-office fresh", "fresh", "new-desk fresh"),
       ("new-desk fresh", "fresh", "new-office fresh"),
       ("lease office 0000000a 2", "office", "lease office 0000000b 1"),
       ("lease office 0000000a 2 --series A", "office", "lease office 0000000b 1"),
-      ("accept north {output_of("lease office {id_of(slip)} 1")}", "north", "issue north"),
+      ("accept north {top_up(slip)}", "north", "issue north"),
       ("issue north", "north", "collect north 222222"),
       ("collect north 222222", "north", "issue north"),
       ("void north 222222", "north", "issue north"),
@@ -936,8 +935,7 @@ test "every command gives up after waiting 10 seconds, and has changed nothing" 
     paused = pause_in_save(holder)
     waiter = start_command(command)
     expect waiter.wait_for_exit(9.9s) is none
-    expect waiter.wait_for_exit(300ms) == 3
-    expect waiter.stdout() == "" and waiter.stderr() == busy_message(file)
+    expect result_within(300ms, waiter) == busy(file)
     expect read_file(file) == before
 
     paused.signal(:cont)
@@ -969,8 +967,12 @@ test "a turn that comes at the last instant is taken, or nothing is changed" wit
     set_disk_fault(:slow(1s), optional: true)
     paused.signal(:kill)
 
-    outcome = (waiter.wait_for_exit(1m), waiter.stderr())
-    expect outcome == if read_file(file) == before { (3, busy_message(file)) } else { (0, "") }
+    ran = result_within(1m, waiter)
+    if read_file(file) == before {
+      expect ran == busy(file)
+    } else {
+      expect ran?.exit_code == 0 and ran?.stderr == ""
+    }
   })
 }
 
@@ -998,10 +1000,7 @@ test "a collect that fails after its file is replaced says that it may have been
     ran = run_command("collect north 222222")
     set_disk_fault(:ok)
     expect output_of("verify 222222 --desk north") == "valid, collected"
-    expect ran == CommandResult {
-      exit_code: 3,
-      stderr: "claimtag: \"north\": the system reported an error. The change {warning}\n",
-    }
+    expect ran == file_error("north", "the system reported an error. The change {warning}")
   })
 }
 
@@ -1027,7 +1026,7 @@ test "wherever the disk fails, a change of state is printed or warned of" with s
 test "there's no warning for a path that isn't a file, or from the other commands" with scenarios {
   with_festival(_ => {
     for path in ["missing", "missing/north", "north/north", "/tmp", "/dev/null", "n".repeat(300)] {
-      for command in state_changes {
+      for command in mark_commands {
         ran = run_command("{command} {path} 222222")
         expect ran.exit_code == 3 and not ran.stderr.contains(warning)
       }
@@ -1050,7 +1049,7 @@ test "where nothing can be written, only a sound desk's file gets the warning" w
     })
 
     for file in ["north", "missing", "damaged", "linked", "office"] {
-      for command in state_changes {
+      for command in mark_commands {
         ran = run_command("{command} {file} 222222")
         expect ran.exit_code == 3 and ran.stderr.contains(warning) == (file == "north")
       }
