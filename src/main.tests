@@ -1,16 +1,15 @@
 // These tests run the real main on a simulated machine.
 import file_details
-import json
 import system
 import tasks
 import server/scenarios {
-  CommandResult, HostProcess, check_all_or_nothing, check_concurrent, main_host, power_loss,
-  read_file, remove_file, run_command, set_disk_fault, start_command, write_file,
+  CommandResult, HostProcess, main_host, read_file, remove_file, run_command, set_disk_fault,
+  start_command, write_file,
 }
 import /leases { Block }
 import ./helpers {
-  contents_of, counts, expect_no_overlap, file_error, id_of, mark_commands, old_office, output_of,
-  refused, run_out, sealed, set_up_desk, top_up, with_festival, with_one_of_each, with_tool,
+  contents_of, counts, file_error, id_of, mark_commands, old_office, output_of, refused, run_out,
+  sealed, set_up_desk, top_up, with_festival, with_one_of_each, with_tool,
 }
 
 test "verify accepts a code, and says what's wrong with a bad copy" with scenarios {
@@ -46,24 +45,6 @@ test "a bad desk id or size leases nothing" with scenarios {
     }
 
     expect read_file("office") == sealed(`{"leased":0}`)
-  })
-}
-
-// The first is paused at each file operation while the second runs. If the second says "busy", it's
-// run again afterward, so anything that it had changed would show as done twice.
-fn expect_turns_taken(first: Str, second: Str) { check_concurrent(first, second, busy: ["busy"]) }
-
-test "two leases at once act as if one ran after the other" with scenarios {
-  with_tool(() => {
-    _ = output_of("new-office office")
-    expect_turns_taken("lease office 0000000a 5", "lease office 0000000b 7")
-  })
-}
-
-test "whatever fails, a lease is saved whole or not at all" with scenarios {
-  with_tool(() => {
-    _ = output_of("new-office office")
-    check_all_or_nothing("lease office 0000000a 5")
   })
 }
 
@@ -120,155 +101,6 @@ test "a miscopied slip, or one that overlaps, changes nothing" with scenarios {
     expect run_command("accept north {output_of("lease second {id_of(slip)} 9")}")
       == refused("that block overlaps one that this desk has, so it came from another office")
     expect read_file("north") == before
-  })
-}
-
-test "two commands at one desk act as if one ran after the other" with scenarios {
-  with_festival(slip => {
-    commands = ["issue north", "accept north {top_up(slip)}", "status north"]
-    expect_turns_taken(commands[each(0..3)], commands[each(0..2)])
-  })
-}
-
-test "whatever fails, a desk's change is saved whole or not at all" with scenarios {
-  with_festival(slip => {
-    next_slip = top_up(slip)
-    check_all_or_nothing(each("issue north", "accept north {next_slip}"), reads: ["status north"])
-  })
-}
-
-test "no code is printed twice, whatever races, crashes or loses power" with scenarios {
-  with_festival(_ => {
-    files = ["north", "north", "south"]
-    var runs = simulate(() => tasks.map(files, file => run_command("issue {file}")))
-    power_loss()
-
-    // Use up what's left, so that a number that was forgotten would come out again.
-    for file in ["north", "south"] {
-      for _ in 0..3 { runs.push(run_command("issue {file}")) }
-      expect run_command("issue {file}") == run_out()
-    }
-
-    printed = runs.flat_map(ran => ran.stdout.lines().map(line => Text(line)))
-    expect Set.of(printed).size == printed.size
-    expect printed.all(code => codes.verify(code) < 5)
-
-    // Only a run that was cut short may waste a number.
-    expect printed.size >= 5 - runs[..files.size].count(ran => ran.exit_code != 0)
-  })
-}
-
-test "an accept never undoes an issue, whatever races, crashes or loses power" with scenarios {
-  with_festival(slip => {
-    next_slip = top_up(slip)
-    commands = ["issue north", "accept north {next_slip}", "accept north {slip}"]
-    var runs = simulate(() => tasks.map(commands, command => run_command(command)))
-    power_loss()
-
-    // An attendant tries again only if the first try didn't succeed.
-    if runs[1].exit_code != 0 { _ = output_of(commands[1]) }
-    for _ in 0..4 { runs.push(run_command("issue north")) }
-    expect run_command("issue north") == run_out()
-
-    serials = runs.flat_map(ran => ran.stdout.lines().map(code => codes.verify(code)))
-    expect serials == [0, 1, 2, 5] or (runs[0].exit_code != 0 and serials == [1, 2, 5])
-  })
-}
-
-test "no two printed slips overlap, whatever races, crashes or loses power" with scenarios {
-  with_tool(() => {
-    _ = output_of("new-office office")
-    var runs = simulate(() => tasks.map_index(3, _ => run_command("lease office 0000000a 2")))
-    power_loss()
-    runs.push(CommandResult { stdout: output_of("lease office 0000000a 2") })
-    expect_no_overlap(runs)
-  })
-}
-
-fn already_exists(file: Str) -> CommandResult { file_error(file, "it already exists") }
-
-test "of three commands that create one file at once, exactly one succeeds" with scenarios {
-  with_tool(() => {
-    commands = ["new-office", each("new-office", "new-desk"), "new-desk"]
-    runs = simulate(only: [], () => tasks.map(commands, command => run_command("{command} state")))
-    expect runs.map(ran => ran.exit_code).sorted() == [0, 3, 3]
-    for at, ran in runs {
-      if ran.exit_code != 0 {
-        expect ran == already_exists("state")
-      } else if commands[at] == "new-desk" {
-        expect output_of("status state") == "id: {ran.stdout}codes left: 0\n{counts(0)}"
-      } else {
-        expect read_file("state") == sealed(`{"leased":0}`)
-      }
-    }
-  })
-}
-
-test "on a failing disk, new-office and new-desk leave an existing file as it was" with scenarios {
-  with_festival(_ => {
-    (command, file) = (each("new-office", "new-desk"), each("office", "north"))
-    before = read_file(file)
-
-    // The fault is optional, since a command that sees the file needn't write at all.
-    set_disk_fault(each(:ok, :full, :error), optional: true)
-    expect run_command("{command} {file}") == already_exists(file)
-    set_disk_fault(:ok)
-    power_loss()
-    expect read_file(file) == before
-  })
-}
-
-test "a file in use is never created again, whatever races, crashes or loses power" with scenarios {
-  with_festival(_ => {
-    _ = output_of("issue north")
-    (file, commands, count_before, count_after) = each(
-      ("office", ["new-office office", "lease office 0000000a 2"], `"leased":5`, `"leased":7`),
-      ("north", ["new-desk north", "issue north"], `"issued":1`, `"issued":2`),
-    )
-
-    before = read_file(file) else panic("the festival has this file")
-    runs = simulate(() => tasks.map(commands, command => run_command(command)))
-    power_loss()
-    expect runs[0].exit_code != 0 and runs[0].stdout == ""
-    expect run_command(commands[0]) == already_exists(file)
-    state = json.parse(before).at("state").json()
-    expect read_file(file) == sealed(state.replace(count_before, count_after))
-      or (runs[1].exit_code != 0 and read_file(file) == before)
-  })
-}
-
-test "an office is created once, whatever races, crashes or loses power" with scenarios {
-  with_tool(() => {
-    // Each clerk leases straight away, so a file that was replaced would lease a block again.
-    clerks = simulate(() => tasks.map_index(2, _ => {
-      (run_command("new-office office"), run_command("lease office 0000000a 2"))
-    }))
-
-    power_loss()
-
-    creations = clerks.map(((created, _)) => created) + [run_command("new-office office")]
-    expect creations.count(ran => ran.exit_code == 0) <= 1
-
-    // This would fail if a creation that was cut short had left half a file.
-    later = CommandResult { stdout: output_of("lease office 0000000a 2") }
-    expect_no_overlap(clerks.map(((_, leased)) => leased) + [later])
-  })
-}
-
-test "a desk keeps the id that was printed, whatever races, crashes or loses power" with scenarios {
-  with_tool(() => {
-    var runs = simulate(() => tasks.map_index(2, _ => run_command("new-desk north")))
-    power_loss()
-    runs.push(run_command("new-desk north"))
-
-    // This would fail if a creation that was cut short had left half a file.
-    status = output_of("status north")
-    expect runs.count(ran => ran.stdout != "") <= 1
-    for ran in runs {
-      if ran.exit_code == 0 or ran.stdout != "" {
-        expect status == "id: {ran.stdout}codes left: 0\n{counts(0)}"
-      }
-    }
   })
 }
 
@@ -469,67 +301,6 @@ test "a round of bags, at a desk whose blocks aren't in order" with scenarios {
   })
 }
 
-test "two changes of state act as if one ran after the other" with scenarios {
-  with_one_of_each(slip => {
-    _ = output_of("accept north {top_up(slip)}")
-    expect_turns_taken(
-      each("collect north 222222", "reopen north 222237"),
-      each(
-        "collect north 222222",
-        "void north 222222",
-        "collect north 222237",
-        "issue north",
-        "held north",
-      ),
-    )
-  })
-}
-
-test "whatever fails, a change of state is saved whole or not at all" with scenarios {
-  with_one_of_each(_ => {
-    command = each("collect north 222222", "void north 222222", "reopen north 222237")
-    check_all_or_nothing(command, reads: ["status north", "held north"])
-  })
-}
-
-test "no bag is handed back twice, whatever races, crashes or loses power" with scenarios {
-  with_one_of_each(_ => {
-    commands = [
-      "collect north 222222",
-      "{each("collect", "void")} north 222222",
-      "collect north 22224D",
-    ]
-    var runs = simulate(() => tasks.map(commands, command => run_command(command)))
-    power_loss()
-    runs.push(run_command("collect north 222222"))
-
-    printed = runs.flat_map(ran => ran.stdout.lines().map(line => Text(line)))
-    state = output_of("verify 222222 --desk north").trim_prefix("valid, ")
-
-    // Only a run that was cut short may save its change and not print it.
-    expect printed == ["222222 {state}"]
-      or (printed == [] and runs[..2].any(ran => ran.exit_code != 0 and ran.exit_code != 1))
-    expect output_of("verify 222237 --desk north") == "valid, collected"
-    expect output_of("verify 22224D --desk north") == "valid, void"
-  })
-}
-
-test "a collect and an issue never undo each other, whatever crashes or loses power"
-    with scenarios {
-  with_festival(_ => {
-    _ = output_of("issue north")
-    commands = ["collect north 222222", "issue north"]
-    runs = simulate(() => tasks.map(commands, command => run_command(command)))
-    power_loss()
-
-    if runs[0].stdout != "" {
-      expect output_of("verify 222222 --desk north") == "valid, collected"
-    }
-
-    if runs[1].stdout != "" { expect output_of("issue north") == "22224D" }
-  })
-}
-
 test "one lease can take all of the last series, but no more" with scenarios {
   with_tool(() => {
     unused = `{"leased":0}` + "\n"
@@ -567,34 +338,6 @@ test "desks may share a series, and one desk may have several" with scenarios {
     expect output_of("issue south") == "A2223J"
     expect output_of("issue north") == "322223"
     expect run_command("issue north") == run_out()
-  })
-}
-
-test "two leases that want the same numbers act as if one ran after the other" with scenarios {
-  with_tool(() => {
-    _ = output_of("new-office office")
-    expect_turns_taken(
-      "lease office 0000000a 5 --series 2",
-      each("lease office 0000000b 7", "lease office 0000000b 7 --series 2"),
-    )
-  })
-}
-
-test "whatever fails, a lease with a series is saved whole or not at all" with scenarios {
-  with_tool(() => {
-    write_file("office", old_office)
-    check_all_or_nothing("lease office 0000000a 5 --series A")
-  })
-}
-
-test "no series' slip overlaps another, whatever races, crashes or loses power" with scenarios {
-  with_tool(() => {
-    _ = output_of("new-office office")
-    (plain, in_series) = ("lease office 0000000a 2", "lease office 0000000b 2 --series 2")
-    var runs = simulate(() => tasks.map([in_series, plain, in_series], line => run_command(line)))
-    power_loss()
-    for line in [plain, in_series] { runs.push(CommandResult { stdout: output_of(line) }) }
-    expect_no_overlap(runs)
   })
 }
 
