@@ -82,30 +82,32 @@ test "a file that can't be read is blamed on the right thing" with scenarios {
   })
 }
 
-test "an office whose count was lowered leases nothing" with scenarios {
-  with_tool(() => {
-    _ = output_of("new-office office")
-    _ = output_of("lease office 0000000a 5003")
-    write_file("office", contents_of("office").replace(`"leased":5003`, `"leased":1003`))
-    expect_damaged("lease office 0000000b 500", "office")
-  })
-}
-
-test "a desk whose count was lowered issues nothing" with scenarios {
+test "a file whose count was lowered gives out no number" with scenarios {
   with_festival(_ => {
-    for code in ["222222", "222237", "22224D"] { expect output_of("issue north") == code }
-    write_file("north", contents_of("north").replace(`"issued":3`, `"issued":1`))
-    expect_damaged("issue north", "north")
+    plain: List<Str> = ["new-office fresh", "lease fresh 0000000a 5003"]
+    in_series: List<Str> = ["new-office fresh", "lease fresh 0000000a 500 --series A"]
+    issues: List<Str> = ["issue north", "issue north", "issue north"]
+    (file, saves, count, lowered, command) = each(
+      ("fresh", plain, ":5003", ":1003", "lease fresh 0000000b 500"),
+      ("fresh", in_series, ",500,", ",100,", "lease fresh 0000000b 5"),
+      ("fresh", in_series, ",500,", ",100,", "lease fresh 0000000b 5 --series A"),
+      ("north", issues, `"issued":3`, `"issued":1`, "issue north"),
+    )
+
+    for save in saves { _ = output_of(save) }
+    write_file(file, contents_of(file).replace(count, lowered))
+    expect_damaged(command, file)
   })
 }
 
-test "an office whose series' count was lowered leases nothing" with scenarios {
-  with_tool(() => {
-    _ = output_of("new-office office")
-    _ = output_of("lease office 0000000a 500 --series A")
-    write_file("office", contents_of("office").replace(",500,", ",100,"))
-    expect_damaged("lease office 0000000b 5{each("", " --series A")}", "office")
-  })
+fn expect_each_flip_refused(file: Str, readers: [Text]) {
+  saved = contents_of(file)
+  for at in 0..saved.size {
+    var damaged = copy saved.bytes
+    damaged[at] ^= 1  // The lowest bit turns a digit into another digit.
+    write_file(file, damaged)
+    for reader in readers { expect_damaged(reader, file) }
+  }
 }
 
 test "whichever command saved a file, a flipped bit anywhere stops every command" with scenarios {
@@ -125,13 +127,7 @@ test "whichever command saved a file, a flipped bit anywhere stops every command
     }
 
     _ = output_of(save)
-    saved = contents_of(file)
-    for at in 0..saved.size {
-      var damaged = copy saved.bytes
-      damaged[at] ^= 1  // The lowest bit turns a digit into another digit.
-      write_file(file, damaged)
-      for reader in readers { expect_damaged(reader, file) }
-    }
+    expect_each_flip_refused(file, readers)
   })
 }
 
@@ -146,13 +142,7 @@ test "a flipped bit anywhere in a file with records stops every command" with sc
       "verify 222237 --desk north",
     )
 
-    saved = contents_of("north")
-    for at in 0..saved.size {
-      var damaged = copy saved.bytes
-      damaged[at] ^= 1
-      write_file("north", damaged)
-      expect_damaged(reader, "north")
-    }
+    expect_each_flip_refused("north", [reader])
   })
 }
 

@@ -84,20 +84,11 @@ test "whatever fails, a change of state is saved whole or not at all" with scena
 test "no two printed slips overlap, whatever races, crashes or loses power" with scenarios {
   with_tool(() => {
     _ = output_of("new-office office")
-    var runs = simulate(() => tasks.map_index(3, _ => run_command("lease office 0000000a 2")))
+    plain = "lease office 0000000a 2"
+    rival = each(plain, "lease office 0000000b 2 --series 2")
+    var runs = simulate(() => tasks.map([rival, plain, rival], line => run_command(line)))
     power_loss()
-    runs.push(CommandResult { stdout: output_of("lease office 0000000a 2") })
-    expect_no_overlap(runs)
-  })
-}
-
-test "no series' slip overlaps another, whatever races, crashes or loses power" with scenarios {
-  with_tool(() => {
-    _ = output_of("new-office office")
-    (plain, in_series) = ("lease office 0000000a 2", "lease office 0000000b 2 --series 2")
-    var runs = simulate(() => tasks.map([in_series, plain, in_series], line => run_command(line)))
-    power_loss()
-    for line in [plain, in_series] { runs.push(CommandResult { stdout: output_of(line) }) }
+    for line in [plain, rival] { runs.push(CommandResult { stdout: output_of(line) }) }
     expect_no_overlap(runs)
   })
 }
