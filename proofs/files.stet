@@ -54,8 +54,7 @@ pub proof fn a_changed_byte_is_never_misread(
     identical(found, desk)
   }
 
-  storage.a_wrong_byte_is_noticed(office, at, wrong)
-  storage.a_wrong_byte_is_noticed(desk, at, wrong)
+  storage.a_wrong_byte_is_noticed(office, desk, at, wrong)
   a_saved_state_reads_back(path, office, desk)
 }
 

@@ -3,19 +3,27 @@
 part of storage
 
 // Damage is refused unless it leaves the bytes as they were, and then they read back. This step and
-// the next show the first half of that.
-internal proof fn a_wrong_byte_is_noticed<State: Json>(state: State, at: Size, byte: u8) {
-  spec stored = encode(state)
-  claim if at < stored.size {
-    stored.with_item_at(at, byte) == stored or unseal(stored.with_item_at(at, byte)) is none
+// the next show the first half of that. Neither is generic, since what `encode` claims is true of
+// an office and a desk, but not of every type.
+internal proof fn a_wrong_byte_is_noticed(office: Office, desk: Desk, at: Size, wrong: u8) {
+  claim stays_or_breaks(encode(office), at, wrong)
+  claim stays_or_breaks(encode(desk), at, wrong)
+
+  if at < encode(office).size and wrong != encode(office)[at] {
+    seals.a_changed_byte_breaks_the_seal(json.encode(office), at, wrong)
   }
 
-  if at < stored.size and byte != stored[at] {
-    seals.a_changed_byte_breaks_the_seal(json.encode(state), at, byte)
+  if at < encode(desk).size and wrong != encode(desk)[at] {
+    seals.a_changed_byte_breaks_the_seal(json.encode(desk), at, wrong)
   }
 }
 
-// This takes both kinds, since not every type's JSON is known to be one line.
+spec fn stays_or_breaks(stored: [u8], at: Size, wrong: u8) -> Bool {
+  at >= stored.size
+    or stored.with_item_at(at, wrong) == stored
+    or unseal(stored.with_item_at(at, wrong)) is none
+}
+
 internal proof fn a_cut_is_noticed(office: Office, desk: Desk, size: Size) {
   spec office_left = encode(office).first_items(size)
   spec desk_left = encode(desk).first_items(size)

@@ -22,8 +22,7 @@ pub proof fn a_changed_text_is_never_misread(office: Office, desk: Desk, at: Siz
     identical(found, desk)
   }
 
-  a_wrong_byte_is_noticed(office, at, wrong)
-  a_wrong_byte_is_noticed(desk, at, wrong)
+  a_wrong_byte_is_noticed(office, desk, at, wrong)
   a_text_reads_back(office, desk)
 }
 
