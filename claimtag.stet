@@ -80,7 +80,9 @@ pub fn lease(office_path: Path, desk: DeskId, size: BlockSize, wait: Duration = 
       and (was.has_used_series() or result.block.first == was.leased)
   }
 
-  update_file(office_path, wait, (edit office: Office) => office.lease(desk, size))
+  granted = update_file(office_path, wait, (edit office: Office) => office.lease(desk, size))
+  prove was_saved<Office>()
+  granted
 }
 
 // Like `lease`, but all of the block's codes begin with the series' character.
@@ -172,10 +174,7 @@ pub fn issue(desk_path: Path, wait: Duration = forever) -> Text
   }
 
   code = update_file(desk_path, wait, (edit desk: Desk) => desk.issue())
-
-  // The prover reaches its limit on `was_updated` here, unless it has proved this part first.
-  prove last encode<Desk>(state) returned contents
-    and (was_written(contents) or was_kept(state, contents))
+  prove was_saved<Desk>()
   code
 }
 
@@ -215,7 +214,9 @@ fn mark(desk_path: Path, code: Str, to: CodeState, wait: Duration) -> Text {
   claim if succeeds { was_updated<Desk>(desk_path) }
   claim if succeeds { was_mark_saved(code, desks.states_before(to), to, result) }
 
-  update_file(desk_path, wait, (edit desk: Desk) => desk.mark(code, to))
+  marked = update_file(desk_path, wait, (edit desk: Desk) => desk.mark(code, to))
+  prove was_saved<Desk>()
+  marked
 }
 
 // Whether the desk that was read had the code in one of the states `from`, the one that was saved

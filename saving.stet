@@ -84,7 +84,13 @@ spec fn was_updated<State: Json + Owned + Copy + Equal>(path: Path) -> Bool {
     and io.update(path) returned _
     and last decode<State>(_, stored) returned _
     and (any Fs.read returned :ok(found) { found == stored })
-    and last encode<State>(state) returned contents
+    and was_saved<State>()
+}
+
+// Whether the state that was last encoded is in the file. This is the hard part of `was_updated`,
+// so where the prover would reach its limit on the whole, a call proves this first.
+spec fn was_saved<State: Json + Owned + Copy + Equal>() -> Bool {
+  last encode<State>(state) returned contents
     and (was_written(contents) or was_kept(state, contents))
 }
 
