@@ -1,49 +1,112 @@
 # claimtag
 
-A library that issues short, handwritten claim codes, and a small command that drives it. An office
-leases blocks of serial numbers to desks, which then issue and verify codes with no connection, and
-record which bags have gone.
+claimtag issues the short codes that attendants write by hand on bag tags at a festival. An office
+leases blocks of numbers to the desks. Each desk then issues and verifies codes with no connection,
+and records which bags have gone. No code is issued twice, and a check character catches common
+copying mistakes. You can use it as a command, or as a Stet library.
 
-A code looks like `224MHA`: five characters for its serial number, and a check character. They come
-from `23456789ACDEHJMPWXY`, which leaves out characters that look alike in handwriting. An office
-has 2,476,099 codes to lease. They come in order, so they catch mistakes, but not forgeries. A plain
-`verify` looks at the code alone, so it passes one that nobody issued. A letter's two cases are one
-character.
-
-## The command
-`stet build -o claimtag` builds it.
+## From a new office to a bag handed back
+Build the command with `stet build -o claimtag`, and then run these lines:
 
 ```sh
-./claimtag new-office office.json              # at the office, once
-id=$(./claimtag new-desk north.json)           # at each desk, once; tell the office the id
-slip=$(./claimtag lease office.json $id 500)   # at the office; send the desk the slip
-./claimtag accept north.json $slip             # at the desk, now or whenever it needs more
+./claimtag new-office office.json              # The office does this once.
+id=$(./claimtag new-desk north.json)           # Each desk does this once, and tells the office.
+slip=$(./claimtag lease office.json $id 500)   # The office leases the desk 500 codes, on a slip.
+./claimtag accept north.json $slip             # The desk takes them, now or when it needs more.
 
-./claimtag issue north.json                    # 222222
-./claimtag issue north.json                    # 222237
-./claimtag verify 222237                       # valid, at any desk
-./claimtag verify 222237 --desk north.json     # valid, and this desk issued it
-./claimtag verify 222273                       # rejected: its check character doesn't match
-./claimtag status north.json                   # the desk's id, "codes left: 498", and its counts
+./claimtag issue north.json                    # prints 222222
+./claimtag verify 222222 --desk north.json     # prints valid
+./claimtag collect north.json 222222           # prints 222222 collected
 ```
 
-A slip is one line, such as `3fa91c07-1000-500-aef2e284`. It works only at the desk that it names,
-and has its own checksum, so it can be read out over a radio. A lease can't be undone, and the
-office keeps no list of desks, so a lease with a mistyped id or size wastes its block.
+The attendant writes the code on the bag's tag, and hands the bag back when `collect` succeeds. A
+second `collect` of that code is refused.
 
-The exit code is 1 for a refusal or a rejected code, 2 for a wrong command line, and 3 for a file
-that's missing, damaged, hard-linked, busy or can't be written. An option that's given twice is a
-wrong command line, even with the same value. When standard output can't be written, the exit code
-is 101, and the code or block is wasted. It's wasted too if the output is a pipe that nobody reads
-any more, where the command is ended by SIGPIPE.
+**Have one office file for a festival, and never use a copy or a backup of an office's or a desk's
+file,** since it would hand out the same numbers again.
 
-**Have one office file for a festival, and never use a copy or a backup of a state file,** since it
-would hand out the same numbers again. If a desk's file is lost, make a new desk and lease it a new
-block. The old tags still pass a plain `verify`.
+## Using the command
+### Codes and slips
+A code looks like `224MHA`. It has five characters for its serial number, and a check character.
+They come from `23456789ACDEHJMPWXY`, which leaves out characters that look alike in handwriting.
+Codes and slips may be typed in either case. An office has 2,476,099 codes to lease.
 
-To give a state file a second name, use a symbolic link. A hard link would turn into a copy at the
-next save, so every command that changes a file refuses a file with one. Don't move or hard-link a
-file while a command is running on it, since that can leave a copy too.
+`verify` rejects a code that has one wrong character, or two that are swapped. It has three limits:
+- **A character that's misread in two places can pass,** as when `422224` is read as `922229`. So
+  give desks series that look nothing alike.
+- Without `--desk`, it looks at the code alone, so it passes one that nobody issued. With `--desk`,
+  it passes only a code that this desk issued.
+- Codes come in order, so it catches mistakes, but not forgeries.
+
+A slip is one line, such as `3fa91c07-1000-500-aef2e284`, which reads `DESK-FIRST-SIZE-CHECKSUM`. It
+works only at the desk that it names, and its checksum lets it be read out over a radio. Accepting
+it again changes nothing, and a desk uses its blocks in the order that it accepted them. A lease
+can't be undone, and the office keeps no list of desks, so a mistyped id or size wastes the block.
+
+### A bag's round
+Each code that a desk has issued is **held**, **collected** or **void**. It's held when it's issued.
+This goes on from the first example:
+
+```sh
+./claimtag issue north.json                    # prints 222237
+./claimtag void north.json 222237              # prints 222237 void
+./claimtag verify 222237 --desk north.json     # prints valid, void
+./claimtag reopen north.json 222222            # prints 222222 held
+./claimtag held north.json                     # prints 222222
+```
+
+`void` cancels a spoiled tag that has no bag, and `reopen` undoes a mistake. Only a held code can be
+collected or voided, and only a collected or void one can be reopened. `verify --desk` exits with 0
+in all three states, so **hand a bag back on `collect`, not `verify`.**
+
+`held` lists the bags that are still on the shelves, in the order that their codes were issued, and
+a reopened code goes back to its place. `status` prints the desk's id, how many codes it has left,
+and how many are in each state.
+
+### A series for each desk
+A series is the 130,321 codes that begin with one character. Give each desk its own, and a glance at
+a stub shows where the bag is:
+
+```sh
+./claimtag new-office fair.json
+east=$(./claimtag new-desk east.json)
+west=$(./claimtag new-desk west.json)
+./claimtag accept east.json $(./claimtag lease fair.json $east 500 --series A)
+./claimtag accept west.json $(./claimtag lease fair.json $west 500 --series 3)
+
+./claimtag issue east.json                     # prints A2222A
+./claimtag issue west.json                     # prints 322223
+```
+
+The character is one from the alphabet, in either case. Each block starts at the series' lowest
+number that hasn't been leased. If too few are left, the lease is refused, and the message says how
+many there are. Desks may share a series, and a desk may have blocks from several.
+
+A lease without `--series` follows the last one without it. Those start in series `2` and run on
+into `3`, `4` and the rest, so **a series isn't reserved.** Where the two kinds would overlap, the
+later lease moves up to the first place where all of its block is free. A series' block never moves
+out of its series.
+
+### When a command fails
+| Exit code | What it means |
+|-|-|
+| 1 | The request was refused, or the code was rejected. |
+| 2 | The command line is wrong. That includes an option given twice, even with the same value. |
+| 3 | The file is missing, damaged, hard-linked or busy, or it can't be written. |
+| 101 | Standard output can't be written. |
+
+A command saves its file before it prints. So a code or a block is wasted if the output can't be
+written, or is a pipe that nobody reads any more, where SIGPIPE ends the command. Such a code has no
+bag, but stays held until it's voided.
+
+When saving fails in `collect`, `void` or `reopen`, the message says that the change **may have been
+saved.** If it was, a second `collect` says "already collected", though the bag is still there.
+After a failure or a crash, `verify --desk` shows whether the change was made.
+
+## Looking after the files
+To give a file a second name, use a symbolic link. A hard link would turn into a copy at the next
+save, so every command that changes a file refuses a file with one. Don't move or hard-link a file
+while a command is running on it, since that can leave a copy too.
 
 ### A busy file
 Commands that change one file take turns. One that has waited 10 seconds for its turn says that the
@@ -53,69 +116,11 @@ and try again. A command whose turn has come isn't cut short, however slow its s
 The turn is a lock on a hidden file beside the state file, whose name ends in `.saving~`. **Remove
 that file only while nothing is using the state file,** not even a paused command. At any other
 time, removing it can empty the state file or repeat a code, so keep cleanups of `*~` files away.
-If a crash leaves one, the next command clears it, except on a disk with no locks. There the file
-stays busy until you remove it, and Stet's runtime prints a line about that whenever a command has
-to wait. The warning applies there too.
 
-### A series for each desk
-A series is the 130,321 codes that begin with one character. Give each desk its own, and a glance at
-a stub shows where the bag is:
-
-```sh
-./claimtag new-office fair.json
-north=$(./claimtag new-desk fair-north.json)
-south=$(./claimtag new-desk fair-south.json)
-./claimtag accept fair-north.json $(./claimtag lease fair.json $north 500 --series A)
-./claimtag accept fair-south.json $(./claimtag lease fair.json $south 500 --series 3)
-
-./claimtag issue fair-north.json               # A2222A
-./claimtag issue fair-south.json               # 322223
-./claimtag lease fair.json $north 300 --series a   # a top-up, whose codes begin with A too
-```
-
-The character is one from the alphabet, in either case. A series' first block starts at its first
-number, and each later one follows the last. If too few are left, the lease is refused, and the
-message says how many there are. Desks may share a series, and a desk may have blocks from several.
-
-A lease without `--series` follows the last one without it. Those start in series `2` and run on
-into `3`, `4` and the rest, so **a series isn't reserved.** Where the two kinds would overlap, the
-later lease moves up to the first place where its block is free. A series' block never moves out of
-its series.
-
-An office from an earlier version can use series straight away. Once it has, an earlier version
-can't open its file.
-
-### A bag's round
-Each code that a desk has issued is **held**, **collected** or **void**. It's held when it's issued.
-This goes on from the example above:
-
-```sh
-./claimtag issue north.json                    # 22224D, which is written on a bag's tag
-./claimtag verify 22224d --desk north.json     # valid
-./claimtag collect north.json 22224d           # 22224D collected, so hand the bag back
-./claimtag collect north.json 22224d           # refused: that code is already collected
-./claimtag verify 22224d --desk north.json     # valid, collected
-
-./claimtag void north.json 222237              # 222237 void, for a spoiled tag with no bag
-./claimtag collect north.json 222222           # 222222 collected, but that was a mistake
-./claimtag reopen north.json 222222            # 222222 held
-
-./claimtag status north.json                   # ends with "held: 1", "collected: 1" and "void: 1"
-./claimtag held north.json                     # 222222, the one bag on the shelves at closing
-```
-
-Only a held code can be collected or voided, and only a collected or void one can be reopened.
-`held` lists codes in the order that they were issued, and a reopened one goes back to its place.
-`verify --desk` exits with 0 in all three states, so **hand a bag back on `collect`, not `verify`.**
-
-A code whose output was lost has no bag, but stays held until it's voided. A change of state is
-saved before it's printed, so after a crash or a failure, `verify --desk` shows whether it was made.
-When saving fails in `collect`, `void` or `reopen`, the message says that the change **may have been
-saved.** If it was, a second `collect` says "already collected", though the bag is still there.
-
-A desk from an earlier version still opens, from a file or from your own storage, and **all that it
-had issued counts as held,** even bags that have gone. An earlier version can't open a desk's file
-that has a collected or void code.
+If a crash leaves a hidden file, the next command clears it, except on a disk with no locks. There
+the state file stays busy until you remove the hidden one. On such a disk, whenever a command has to
+wait, Stet's runtime prints its own line, which says to remove that file "if a save was cut short".
+This program can't turn that line off, and the warning above still applies.
 
 ### A damaged file
 Each file is saved with a checksum. If it's damaged, or edited by hand, every command that reads it
@@ -126,28 +131,28 @@ Two other refusals exit with 3, but **don't replace a file unless it's called da
 file of the other kind is called "an office's file" or "a desk's file". One with an unknown name
 under a matching checksum may be from a newer version, and the message says so.
 
-A file from an earlier version has no checksum, so it's taken at its word, and **damage to it can
-still repeat codes.** It gets a checksum the next time that its state changes, and after that an
-earlier version can't open it.
+Don't mend a damaged file, restore it from a backup or believe its counts. Replace it.
 
-Don't mend a damaged file, restore it from a backup or believe its counts. Replace it:
-- **A desk's file.** Make a new desk, and lease it a new block. The old desk's unused numbers are
-  wasted. Its tags still pass a plain `verify`, but not `verify --desk`. A replaced desk file loses
-  its records of which codes were held, collected or void, and the new desk can't collect old tags.
-- **The office's file.** The desks go on working, but a new office starts at 0, so it has to skip
-  all that the old one leased. A slip reads `DESK-FIRST-SIZE-CHECKSUM`. Add FIRST and SIZE on the
-  last slip that the office wrote without a series, even if no desk has accepted it, and waste that
-  many first. Then **do the same for each series that was used:** take its last slip, and add SIZE
-  to the remainder of FIRST divided by 130321. If the series has fewer left, waste all that it has.
-  If you aren't sure which slip was last, choose a number that's certainly higher. Do all this
-  before anyone else leases:
+### Replacing a desk
+If a desk's file is damaged or lost, make a new desk, and lease it a new block. The old desk's
+unused numbers are wasted, and its records of which codes were held, collected or void are lost. Its
+tags still pass a plain `verify`, but not `verify --desk`, and the new desk can't collect them.
 
-```sh
-./claimtag new-office rebuilt.json
-./claimtag lease rebuilt.json 00000000 1500   # after 3fa91c07-1000-500-…; throw this slip away
-./claimtag lease rebuilt.json 00000000 800 --series A   # after 49d66b04-1043068-300-…
-mv rebuilt.json office.json
-```
+### Replacing an office
+The desks go on working, but a new office starts at 0, so it has to waste all that the old one
+leased. Take these steps before anyone else leases, and throw away the slips that they print.
+
+1. Find the last slip that the office wrote without a series, and the last one for **each series
+   that was used,** even if no desk has accepted it. If you aren't sure which slip was last, use a
+   number that's certainly higher in steps 3 and 4.
+2. Make a new office, with `./claimtag new-office rebuilt.json`.
+3. Add FIRST and SIZE on the slip without a series, and lease that many. For `3fa91c07-1000-500-…`,
+   run `./claimtag lease rebuilt.json 00000000 1500`.
+4. For each series, divide FIRST by 130321, add SIZE to the remainder, and lease that many from the
+   series. If it has fewer left, lease all that it has. Say that the last slip in series `A` was
+   `49d66b04-1043068-300-…`. Since 1043068 is 8 × 130321 + 500, the remainder is 500, and adding 300
+   makes 800. So run `./claimtag lease rebuilt.json 00000000 800 --series A`.
+5. Put the new office in the old one's place, with `mv rebuilt.json office.json`.
 
 ## The library
 Add this folder to a project with `stet add DIR festival/claimtag`.
@@ -219,113 +224,84 @@ anyone sees the slip or the code, or gets a bag back. Keep it exactly, down to i
 refusal is a `storage.Unreadable`, with the same `problem` as for a file. Don't decode a state file
 that's in use this way, since the copy would hand out its numbers again.
 
-Plain JSON, from `json.encode`, still works as it did, but **plain JSON isn't protected, and damage
+You can store plain JSON instead, from `json.encode`, but **plain JSON isn't protected, and damage
 to it can repeat codes or hand a bag back twice.** `decode_office` and `decode_desk` read it too, so
 you can switch at any time. They refuse a name in it that they don't know, but can't tell that a
-number has changed. An earlier version can't read the protected text.
+number has changed.
 
-Don't let an earlier version save a desk's plain JSON again, since `json.decode` there would drop
-its records. **Don't let one lease from an office that has used a series,** since it would drop the
-series' counts, and their numbers could be leased again.
+## Earlier versions
+This version opens what earlier ones saved, in a file or in your own storage.
+- A file from before checksums is taken at its word, so **damage to it can still repeat codes.** It
+  gets a checksum the next time that its state changes.
+- At a desk from before codes had states, **all that it had issued counts as held,** even bags that
+  have gone.
+- An office from before series can use them straight away. Until it does, it writes the same slips
+  and JSON as it used to.
+
+Going back isn't safe. An earlier version can't open what uses a feature that it lacks: a file with
+a checksum, a protected text, an office's file that has used a series, or a desk's file that has a
+collected or void code. It does read plain JSON, but its `json.decode` drops what it doesn't know.
+So don't let it save a desk's JSON again, which would lose the desk's records. **Don't let it lease
+from an office that has used a series,** since the series' numbers could be leased again.
 
 ## What's proved, and what's tested
 ### Proved
-**No code is issued twice** (proved.stet). Take one office, and any number of desks with different
-ids. Whatever the order of leases (with a series or without), accepts and issues, no code comes out
-twice, even if slips arrive late, twice or at the wrong desk. Every code verifies, and a desk
-accepts every slip that the office wrote for it.
+The two main rules are in proved.stet. They hold for one office and any number of desks with
+different ids, in any order of events, even if slips arrive late, twice or at the wrong desk.
+- **No code is issued twice.** Each one verifies, and a desk accepts every slip written for it.
+- **No bag is handed back twice.** A collected or void code isn't collected or voided again until
+  it's reopened.
 
-**No bag is handed back twice** (proved.stet). Add collects, voids and reopens to those, of any text
-at any desk. Once a code is collected or void, it isn't collected or voided until it's reopened.
-
-Codes:
-- Each serial number has its own code, which verifies and gives that number back.
-- A code with one wrong ASCII character is rejected, as is any text with a character that isn't
-  ASCII. So is a code with any two different characters swapped, neighbors or not, including the
+These are proved too:
+- **Codes.** Each number has its own code, which verifies and gives that number back. A code is
+  rejected if it has one wrong character, or any two different characters swapped, including the
   check character. A letter's two cases count as one character.
-
-Slips:
-- A slip reads back as its lease, in either case.
-- A slip with one wrong ASCII character is refused.
-
-An office or a desk in memory:
-- An office never leases a number twice, and a refusal changes nothing.
-- Every code in a block that was leased with a series begins with that character. The block starts
-  at the series' lowest free number, and is refused only when the series has too few left.
-- Until an office uses a series, each block starts just where the last one ended. After that, a
-  block without a series still follows the last one without, but moves up to the first place where
-  all of it is free. It's refused only if there's no such place.
-- A desk never issues a number twice, issues only from the leases that it has accepted, and refuses
-  exactly when those are used up. Its count of codes left is exact.
-- A desk refuses a lease exactly when it names another desk, or overlaps a different block that the
-  desk has. Accepting a lease again succeeds and changes nothing.
-- A desk's own verification passes exactly the codes that it has issued.
-- A code is held when it's issued. Issuing and accepting change no other code's state.
-- `collect` and `void` succeed exactly for a held code, and `reopen` for a collected or void one.
-  Each changes that code's state and nothing else, and a refusal changes nothing.
-- `held` lists exactly the held codes, each once. Each of the three counts is exact, and they add up
-  to the number of codes that the desk has issued.
-
-What a file or a protected text holds:
-- An office or a desk, with its records, reads back exactly from its protected text, and from its
-  file, with a checksum or without one.
-- A protected text, or a file that was saved with a checksum, that has any one byte changed or is
-  cut short anywhere, is refused or reads back exactly as it was saved.
-- A file that holds a sound office or desk is never given the problem `:damaged`, even where the
-  other kind is wanted. Which problem it gets then, and what a newer version's gets, is only tested.
-
-Files, when a call succeeds:
-- `issue` gives a code that was unused in the desk that it read, and saves the desk with that code
-  marked as used.
-- `lease` and `lease_in_series` give a block that was free in the office that they read, and save
-  the office with that block marked as leased. A series' codes all begin with its character.
-- `accept` saves the desk with the new block, and forgets no code. Neither it nor `issue` changes
-  the state of a code that was already issued.
-- `collect`, `void` and `reopen` found the code in a state that allows the change, and save the desk
-  with that code's state changed, and nothing else.
-- `read_desk` returns a view of the desk that the file held.
-- A new office is saved with nothing leased. A new desk is saved empty, with the id that you're
-  given.
-- `issue`, `lease` and `new-desk` print no code, slip or id but the one that was saved. `collect`,
-  `void` and `reopen` print nothing but the code and the state that was saved.
-
-Every command limits its wait for a turn to 10 seconds. What happens at that limit is only tested.
+- **Slips.** A slip reads back in either case, and is refused with one wrong ASCII character.
+- **An office** never leases a number twice. It puts each block where "A series for each desk" says,
+  and refuses only when there's no such place. A series' codes all begin with its character.
+- **A desk** issues each number of its blocks once, and refuses exactly when they're used up. It
+  refuses a lease exactly when that names another desk, or overlaps a different block of its own.
+  Its `verify` passes exactly the codes that it has issued.
+- **Bags.** A code's state changes just as "A bag's round" says, and marking it as collected, void
+  or held changes nothing else. `held` lists each held code once, and a desk's counts are exact.
+- **Refusals.** A refusal leaves an office or a desk in memory as it was.
+- **Damage.** A file or a protected text reads back exactly. If it has a checksum, and any one byte
+  is changed or it's cut short, it's refused or still reads back exactly. A file that holds a sound
+  office or desk is never called damaged, even where the other kind is wanted.
+- **Files.** When a call that updates a file succeeds, it has made its change to the office or desk
+  that it read, and saved that. A new one is saved empty, and `read_desk` shows what the file held.
+- **The command** prints no id, slip, new code or new state but the one that was saved. It limits
+  its wait for a turn to 10 seconds.
 
 ### Where the proofs stop
 - They assume one office, and one live copy of each office and desk, in a file or in memory.
 - They assume that no two desks draw the same id. Among 100 desks, the chance that two do is about
   one in a million. Such a pair would repeat codes only if both were given the same slip.
-- They cover this version alone. It's only tested that files from earlier versions still open, and
-  that an office that hasn't used a series writes the same slips and JSON as they did.
-- The two rules in bold are proved for offices and desks in memory, one step at a time, and each
-  rule about files is proved for one call. It's only tested that a call reads what the last one
-  saved in that file, that commands take turns, that a save survives a crash, and that a new file
-  never replaces an old one. A disk with no journal, such as a FAT memory stick, can lose a file in
-  a power cut.
-- It's only tested that calls succeed on a healthy disk, and that a failed one does no harm beyond
-  wasting its code or block, or saving its change of state without saying so.
+- They cover this version alone, so they don't show that earlier versions' files still open.
+- The main rules are proved for offices and desks in memory, one step at a time, and each rule about
+  files is proved for one call.
+- A disk with no journal, such as a FAT memory stick, can lose a file in a power cut.
 
 ### Only tested
-- No code or block comes out twice, and no bag is handed back twice, across simultaneous commands,
-  kills, power cuts and failing disks. Under the same faults, `new-office` and `new-desk` never
-  replace a file or leave half of one. The faults are simulated, and the built command is also raced
-  on a real disk.
+- A call succeeds on a healthy disk, and reads what the last one saved. One that fails does no harm
+  beyond wasting its code or block, or saving a code's new state without printing it.
+- Commands take turns, and the main rules hold across races, kills, power cuts and failing disks,
+  and when a file is linked or moved between commands. `new-office` and `new-desk` never replace a
+  file or leave half of one. The faults are simulated, and the command is also raced on a real disk.
 - A command that says "busy" has changed nothing, and one whose turn has come isn't cut short.
-- Wherever the disk fails, `collect`, `void` and `reopen` succeed or say "may have been saved".
-- Plain JSON that a program has stored is read, unless it has an unknown name.
-- Other damage is refused too, such as a byte that's added or lost, or an edit by hand. It has about
-  one chance in four billion of matching the checksum.
-- No code or block comes out twice when a file is linked or moved between commands.
-- A slip with a character missing, or with two neighbors swapped, is refused.
-- A desk uses its blocks in the order that it accepted them, and `held` lists codes in the order
-  that they were issued.
-- All that a desk from an earlier version had issued is held.
-- The steps for replacing a damaged office or desk repeat no code.
-- The count in a refused lease is the largest size that would have succeeded.
+  Wherever the disk fails, `collect`, `void` and `reopen` succeed or say "may have been saved".
+- Other damage, such as a lost byte or an edit by hand, is refused too. It has about one chance in
+  four billion of matching the checksum. A file of the other kind or from a newer version gets its
+  own message, and plain JSON is read unless it has an unknown name.
+- A slip is refused if a character is missing, or two neighbors are swapped.
+- A desk uses its blocks in order, and `held` lists codes in order. The count in a refused lease is
+  the largest size that would have succeeded.
+- The steps for replacing an office or a desk repeat no code, and what earlier versions saved is
+  read and carried on as "Earlier versions" says.
 - The alphabet has at most one character from each of 11 groups that look alike, such as `5S`.
 - A `DeskView` gives its desk's answers, and another project can't get a `Desk` out of it.
-- The rest of the command: `accept`, `held`, `status`, `verify`, its messages, its exit codes, and
-  how it reads its arguments, including `--series`.
+- The rest of the command is only tested: `accept`, `held`, `status`, `verify`, its messages, its
+  exit codes, and how it reads its arguments, including `--series`.
 
 ### Checked at run time
 Each time that a file is read, it's checked against its checksum and for impossible counts, and a

@@ -44,6 +44,11 @@ test "every swap of two different characters is rejected" (serial: Serial) {
   }
 }
 
+// README gives this as a limit. The first and last characters cancel in the check.
+test "a character that's misread in two places can pass" {
+  expect is_accepted("422224") and is_accepted("922229")
+}
+
 test "the alphabet has no two characters that look alike" {
   expect Set.of(alphabet.bytes).size == base
   for group in ["0ODQ", "1IL7T", "2Z", "5S", "6G", "8B", "EF", "KX", "MN", "PR", "UVY"] {
