@@ -6,8 +6,8 @@ import server/scenarios {
 }
 import /leases { Block }
 import ./helpers {
-  counts, id_of, mark_commands, old_office, output_of, refused, run_out, sealed, top_up,
-  with_festival, with_one_of_each, with_tool,
+  contents_of, counts, file_error, id_of, mark_commands, old_office, output_of, refused, run_out,
+  sealed, top_up, with_festival, with_one_of_each, with_tool,
 }
 
 test "verify accepts a code, and says what's wrong with a bad copy" with scenarios {
@@ -32,6 +32,21 @@ test "each lease starts where the last run's ended, until the office runs out" w
     expect output_of("lease office 0000000a 2474599").starts_with("0000000a-1500-2474599-")
     expect run_command("lease office 0000000a 1")
       == refused("the office has too few numbers left to lease: 0")
+  })
+}
+
+test "a lease moves up past a series' block, and leaves the gap to its series" with scenarios {
+  with_tool(() => {
+    zeros = ",0".repeat(17)
+    write_file("office", sealed("\{\"leased\":130000,\"usage\":[130000,200{zeros}]}"))
+    expect output_of("lease office 49d66b04 322") == "49d66b04-130521-322-9aaee761"
+    expect contents_of("office").contains(`"leased":130843`)
+    expect output_of("lease office 49d66b04 321 --series 2") == "49d66b04-130000-321-213711c7"
+
+    before = read_file("office")
+    expect run_command("lease office 49d66b04 2345257")
+      == refused("the office has too few numbers left to lease: 2345256")
+    expect read_file("office") == before
   })
 }
 
@@ -101,6 +116,24 @@ test "a miscopied slip, or one that overlaps, changes nothing" with scenarios {
     expect run_command("accept north {output_of("lease second {id_of(slip)} 9")}")
       == refused("that block overlaps one that this desk has, so it came from another office")
     expect read_file("north") == before
+  })
+}
+
+test "a desk's file with records is left as it is by each refusal" with scenarios {
+  with_tool(() => {
+    saved = sealed(
+      `{"id":"49d66b04","holdings":[{"block":{"first":0,"size":5},"issued":3}],`
+        + `"collected":[1],"voided":[2]}`
+    )
+
+    write_file("north", saved)
+    expect run_command("new-desk north") == file_error("north", "it already exists")
+    expect run_command("accept north 54ad3f5e-5-20-ed99eb48")
+      == refused("that slip is for another desk")
+    expect run_command("accept north 49d66b04-4-20-819d1131")
+      == refused("that block overlaps one that this desk has, so it came from another office")
+    expect output_of("verify 22224d --desk north") == "valid, void"
+    expect read_file("north") == saved
   })
 }
 
