@@ -85,8 +85,10 @@ proof fn terms_read_back(lease: Lease) {
   spec checksum = crc.crc32(0, terms).hex(8).bytes
   prove lease.slip().bytes == terms + ['-'] + checksum
 
-  // No part has a dash, so the slip splits just where it was joined.
+  // No part has a dash.
   prove not (lease.desk.bytes.has('-') or first.has('-') or size.has('-') or checksum.has('-'))
+
+  // So the slip splits just where it was joined.
   prove lease.slip().bytes.parts('-') == [lease.desk.bytes, first, size, checksum]
   int_reads_back(lease.block.first, 0)
   int_reads_back(lease.block.size, 0)

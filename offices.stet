@@ -184,10 +184,12 @@ fn first_fit(usage: Usage, from: SerialCount, size: BlockSize) -> Serial fails T
   var first = from
   var largest_gap = 0  // The most free numbers in a row that were passed over, for a refusal.
   for at, used in usage {
-    // `first` is past all that the earlier series have leased, and the block fits nowhere before
-    // it.
     invariant from <= first <= serial_count and 0 <= largest_gap <= serial_count
+
+    // `first` is past all that the earlier series have leased.
     invariant every i in 0..at { usage[i] == 0 or i * series_size + usage[i] <= first }
+
+    // The block fits nowhere before it.
     invariant every place in from..first { not fits(usage, place, size) }
 
     start = at * series_size

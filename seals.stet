@@ -60,7 +60,9 @@ pub proof fn one_line_has_no_seal(stored: [u8]) {
 
   claim unseal(stored) == stored
 
-  // The opening and the middle each have a newline that isn't their last byte.
+  // The opening has a newline that isn't its last byte.
   prove if stored.size >= opening.size { stored[1] != '\n' }
+
+  // So does the middle.
   prove if stored.size >= plain_at { stored[middle_at + 2] != '\n' }
 }

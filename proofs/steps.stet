@@ -35,7 +35,10 @@ internal proof fn a_cut_is_noticed(office: Office, desk: Desk, size: Size) {
     prove office_left == seals.opening.bytes[..size]
     prove desk_left == seals.opening.bytes[..size]
   } else {
+    // Past the opening, what's left of an office is seen to have a seal, which is broken.
     if size < encode(office).size { seals.a_cut_breaks_the_seal(json.encode(office), size) }
+
+    // The same goes for a desk.
     if size < encode(desk).size { seals.a_cut_breaks_the_seal(json.encode(desk), size) }
   }
 }
